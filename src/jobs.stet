@@ -1,0 +1,64 @@
+// Reads the job records, and joins each person's into spells of unbroken employment. This module
+// knows nothing of the chart, so no reorganization can start or end a spell.
+import ./days { Day }
+import ./input { Problem, Row }
+
+// A job lasts through its `end`. With none, it lasts until the person's next job.
+pub data Job { line: Int, employee: Text, unit: Text, job_type: Text, start: Day, end: Day? }
+
+// One person's jobs from a hire to a departure, in order of their starts.
+pub data Spell { is_rehire: Bool, jobs: List<Job> } where jobs.size > 0
+
+pub fn Spell.first(self) -> read Job { @jobs[0] }
+
+// Returns the last day worked, if there is one.
+pub fn Spell.end(self) -> Day? { @jobs[@jobs.size - 1].end }
+
+// Returns the spells in order of employee, and then of date.
+pub fn read_spells(text: Str) -> List<Spell> {
+  var jobs = input.read_rows(text, ["employee", "unit", "type", "start", "end"], parse_job)
+  jobs.sort_by(job => (job.employee[..], job.start))
+
+  var spells = List<Spell>(), problems = List<Problem>()
+  for at, job in jobs {
+    if at == 0 or jobs[at - 1].employee != job.employee {
+      spells.push(Spell { is_rehire: false, jobs: [job] })
+      continue
+    }
+
+    match sequel(jobs[at - 1], job.start) {
+      :continues => spells[spells.size - 1].jobs.push(job)
+      :returns => spells.push(Spell { is_rehire: true, jobs: [job] })
+      :overlaps => problems.push(Problem {
+        line: job.line,
+        message: "{job.employee} still has the job on line {jobs[at - 1].line} on {days.show(job.start)}",
+      })
+    }
+  }
+
+  input.reject_if_any(problems)
+  spells
+}
+
+fn parse_job(row: Row) -> Job {
+  job = Job {
+    line: row.line(),
+    employee: row.required("employee"),
+    unit: row.required("unit"),
+    job_type: row.required("type"),
+    start: row.day("start"),
+    end: if row.cell("end").is_empty() { none } else { row.day("end") },
+  }
+
+  if job.end is some(end) and end < job.start { fail row.problem("the job ends before it starts") }
+  job
+}
+
+// How a job follows the same person's previous one.
+type Sequel = overlaps | continues | returns
+
+fn sequel(previous: Job, start: Day) -> Sequel {
+  if start == previous.start { return :overlaps }
+  end = previous.end else return :continues
+  if start <= end { :overlaps } else if start == end + 1 { :continues } else { :returns }
+}

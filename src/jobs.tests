@@ -1,0 +1,73 @@
+import ./input { Rejected }
+
+const header = "employee,unit,type,start,end\n"
+
+// Describes each spell as its employee, its kind and the lines of its jobs.
+fn spells_of(rows: Str) -> List<Text> {
+  read_spells("{header}{rows}").map(spell => {
+    kind = if spell.is_rehire { "rehire" } else { "hire" }
+    "{spell.first().employee} {kind} {spell.jobs.map(job => job.line)}"
+  })
+}
+
+fn problems_of(text: Str) -> List<Text> {
+  _ = read_spells(text) catch Rejected(e) {
+    return e.problems.map(problem => "{problem.line}: {problem.message}")
+  }
+
+  []
+}
+
+test "jobs with no day between them are one spell" {
+  expect spells_of("ann,A,staff,2025-01-01,2025-01-31\nann,B,staff,2025-02-01,")
+    == ["ann hire [2, 3]"]
+}
+
+test "a job with no end lasts until the next one" {
+  expect spells_of("ann,A,staff,2025-01-01,\nann,B,staff,2025-06-01,") == ["ann hire [2, 3]"]
+}
+
+test "a day away makes the next job a rehire" {
+  expect spells_of("ann,A,staff,2025-01-01,2025-01-31\nann,A,staff,2025-02-02,")
+    == ["ann hire [2]", "ann rehire [3]"]
+}
+
+test "records may come in any order" {
+  expect spells_of("bo,A,staff,2025-03-01,\nann,A,staff,2025-02-01,\nbo,B,staff,2025-01-01,")
+    == ["ann hire [3]", "bo hire [4, 2]"]
+}
+
+test "a spreadsheet's habits are accepted" {
+  text = "\u{feff}Name, End ,START,Type,Unit,Employee\r\n,,,,,\r\n\"Li, Ann\",,2025-01-01,staff, A ,7\r\n"
+  [spell] = read_spells(text) else panic("there's one job")
+  expect spell.first().unit == "A" and spell.first().employee == "7" and spell.end() is none
+}
+
+test "nobody has two jobs at once" {
+  expect problems_of("{header}ann,A,staff,2025-01-01,2025-02-01\nann,B,staff,2025-02-01,")
+    == ["3: ann still has the job on line 2 on 2025-02-01"]
+  expect problems_of("{header}ann,A,staff,2025-01-01,\nann,A,staff,2025-01-01,")
+    == ["3: ann still has the job on line 2 on 2025-01-01"]
+}
+
+test "every invalid row is reported" {
+  rows = """
+    ,A,staff,2025-01-01,
+    bo,A,,2025-01-01,
+    cy,A,staff,2025-02-30,
+    di,A,staff,2025-02-01,2025-01-31
+    ed,A,staff
+    """
+  expect problems_of("{header}{rows}") == [
+    "2: the employee is missing",
+    "3: the type is missing",
+    "4: the start '2025-02-30' isn't a date such as 2026-03-01",
+    "5: the job ends before it starts",
+    "6: a row has a different number of cells than the header",
+  ]
+}
+
+test "the header has to name every column" {
+  expect problems_of("employee,unit,start\n") == ["1: the header has no column for type, end"]
+  expect problems_of("") == ["1: the header has no column for employee, unit, type, start, end"]
+}
