@@ -1,21 +1,15 @@
-import ./input { Rejected }
-
-const header = "employee,unit,type,start,end\n"
+import ./samples { jobs_header, problems }
 
 // Describes each spell as its employee, its kind and the lines of its jobs.
 fn spells_of(rows: Str) -> List<Text> {
-  read_spells("{header}{rows}").map(spell => {
+  read_spells("{jobs_header}{rows}").map(spell => {
     kind = if spell.is_rehire { "rehire" } else { "hire" }
     "{spell.first().employee} {kind} {spell.jobs.map(job => job.line)}"
   })
 }
 
 fn problems_of(text: Str) -> List<Text> {
-  _ = read_spells(text) catch Rejected(e) {
-    return e.problems.map(problem => "{problem.line}: {problem.message}")
-  }
-
-  []
+  problems(() => { _ = read_spells(text) })
 }
 
 test "jobs with no day between them are one spell" {
@@ -44,9 +38,9 @@ test "a spreadsheet's habits are accepted" {
 }
 
 test "nobody has two jobs at once" {
-  expect problems_of("{header}ann,A,staff,2025-01-01,2025-02-01\nann,B,staff,2025-02-01,")
+  expect problems_of("{jobs_header}ann,A,staff,2025-01-01,2025-02-01\nann,B,staff,2025-02-01,")
     == ["3: ann still has the job on line 2 on 2025-02-01"]
-  expect problems_of("{header}ann,A,staff,2025-01-01,\nann,A,staff,2025-01-01,")
+  expect problems_of("{jobs_header}ann,A,staff,2025-01-01,\nann,A,staff,2025-01-01,")
     == ["3: ann still has the job on line 2 on 2025-01-01"]
 }
 
@@ -58,7 +52,7 @@ test "every invalid row is reported" {
     di,A,staff,2025-02-01,2025-01-31
     ed,A,staff
     """
-  expect problems_of("{header}{rows}") == [
+  expect problems_of("{jobs_header}{rows}") == [
     "2: the employee is missing",
     "3: the type is missing",
     "4: the start '2025-02-30' isn't a date such as 2026-03-01",
