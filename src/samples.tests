@@ -1,5 +1,7 @@
 // Helpers that the tests share.
+import ./chart { Chart }
 import ./days { Day }
+import ./edits
 import ./input { Rejected }
 
 pub const jobs_header = "employee,unit,type,start,end\n"
@@ -14,4 +16,24 @@ pub fn problems(attempt: fn() fails Rejected) -> List<Text> {
   }
 
   []
+}
+
+// A chart that starts in 2020 with ENG (WEB and APP) and OPS (HELP), and then has these edits. The
+// first of them is on line 7.
+pub fn chart_with(rows: Str, as_of: Str = "2026-12-31") -> Chart {
+  start = """
+    2020-01-01,open,ENG,Engineering,,
+    2020-01-01,open,WEB,Web,ENG,
+    2020-01-01,open,APP,Apps,ENG,
+    2020-01-01,open,OPS,Operations,,
+    2020-01-01,open,HELP,Help Desk,OPS,
+    """
+  chart.build(edits.read_edits("{chart_header}{start}\n{rows}"), day(as_of))
+}
+
+// Writes a place as its units' codes, as in ENG/WEB.
+pub fn path(org: Chart, id: chart.PlaceId) -> Text {
+  place = org.places[id]
+  code = org.units[place.unit].code
+  if place.parent is some(parent) { "{path(org, parent)}/{code}" } else { code }
 }

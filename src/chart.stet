@@ -1,0 +1,238 @@
+// The organization chart through time. All of one day's edits take effect together, so their order
+// in the file doesn't matter.
+import ./days { Day }
+import ./edits { Action, Edit }
+import ./input { Problem }
+
+pub type UnitId = index of Chart.units
+pub type PlaceId = index of Chart.places
+
+// A unit below one particular line of ancestors. When a unit moves, it and every unit below it get
+// another place. So the places form a single tree that never changes, in which parents come first.
+pub data Place { unit: UnitId, parent: PlaceId? }
+
+pub data Dated<T> { day: Day, value: T }
+
+pub type Fate = merged(into: UnitId) | split(into: List<UnitId>) | closed
+
+pub data Unit {
+  code: Text,
+  opened: Day,
+  names: List<Dated<Text>>,
+  places: List<Dated<PlaceId>> = [],
+  spin_offs: List<Dated<List<UnitId>>> = [],
+  ending: Dated<Fate>? = none,  // Its day is the first on which the unit no longer exists.
+  parent: UnitId? = none,       // The latest one.
+  children: Set<UnitId> = Set(),
+}
+
+pub type Chart {
+  pub readonly units: List<Unit> = [],
+  pub readonly places: List<Place> = [],
+  by_code: Map<Text, UnitId> = Map(),
+  by_position: Map<Place, PlaceId> = Map(),
+}
+
+pub fn Chart.find(self, code: Str) -> UnitId? { @by_code.get(code) }
+
+pub fn Unit.is_open_on(self, day: Day) -> Bool { @opened <= day and not @has_ended_by(day) }
+
+pub fn Unit.has_ended_by(self, day: Day) -> Bool { @ending is some(ending) and ending.day <= day }
+
+pub fn Unit.name_on(self, day: Day) -> Str { latest(@names, day) }
+
+pub fn Unit.place_on(self, day: Day) -> PlaceId { latest(@places, day) }
+
+fn latest<T>(timeline: [Dated<T>], day: Day) -> read T {
+  count = timeline.partition_point(entry => entry.day <= day)
+  if count == 0 { panic("a unit is only asked about days since it opened") }
+  timeline[count - 1].value
+}
+
+// Returns the unit that has this code, or else says why it can't be used on this day.
+pub fn Chart.open_unit(self, code: Str, day: Day, line: Int) -> UnitId {
+  id = @find(code)
+    else fail Problem { line, message: "{code} isn't in the chart on {days.show(day)}" }
+  unit = @units[id]
+  if day < unit.opened {
+    fail Problem { line, message: "{code} doesn't open until {days.show(unit.opened)}" }
+  }
+
+  if unit.ending is some(ending) and ending.day <= day {
+    fail Problem { line, message: "{code} {@describe_ending(ending)}" }
+  }
+
+  id
+}
+
+// As in "merged into OPS on 2026-03-01".
+pub fn Chart.describe_ending(self, ending: Dated<Fate>) -> Text {
+  action: Action = match ending.value {
+    :merged(into) => :merge(@units[into].code)
+    :split(into) => :split(into.map(id => @units[id].code))
+    :closed => :close
+  }
+
+  "{action.describe()} on {days.show(ending.day)}"
+}
+
+// Applies the edits up to `as_of`. It stops at the first mistake, since later edits build on it.
+pub fn build(all_edits: [Edit], as_of: Day) -> Chart {
+  require every at in 1..all_edits.size { all_edits[at - 1].day <= all_edits[at].day }
+
+  var chart = Chart {}
+  for same_day in all_edits.chunks_by(each => each.day) {
+    if same_day[0].day > as_of { break }
+    chart.apply_day(same_day) catch problem { fail input.Rejected { problems: [problem] } }
+  }
+
+  chart
+}
+
+fn Chart.apply_day(edit self, same_day: [Edit]) {
+  check_conflicts(same_day)
+  for each in same_day {
+    if each.action is :open(name, _) { @add_unit(each, name) }
+  }
+
+  subjects = same_day.map(each => @open_unit(each.unit, each.day, each.line))
+  for at, each in same_day { @apply(subjects[at], each) }
+  for each in same_day {
+    for code in units_named_by(each.action) { _ = @open_unit(code, each.day, each.line) }
+  }
+
+  var touched = List<(UnitId, Int)>()
+  for at, each in same_day {
+    touched.push((subjects[at], each.line))
+    for child in @hand_over_children(subjects[at], each) { touched.push((child, each.line)) }
+  }
+
+  for (id, line) in touched {
+    if @is_below_itself(id) {
+      fail Problem { line, message: "{@units[id].code} would be below itself" }
+    }
+  }
+
+  @update_places(touched.map(((id, _)) => id), same_day[0].day)
+}
+
+// Two edits to one unit can share a day only if they change different things.
+fn check_conflicts(same_day: [Edit]) {
+  var earlier = Map<Text, List<Edit>>()
+  for each in same_day {
+    edit others = earlier.get_or_insert(each.unit, [])
+    if others.first_where(other => not can_share_day(other.action, each.action)) is some(other) {
+      fail Problem {
+        line: each.line,
+        message: "line {other.line} also changes {each.unit} that day",
+      }
+    }
+
+    others.push(each)
+  }
+}
+
+table can_share_day(first: Action, second: Action) -> Bool {
+  :rename(_)   | :move(_) or :spin_off(_)   => true
+  :move(_)     | :rename(_) or :spin_off(_) => true
+  :spin_off(_) | :rename(_) or :move(_)     => true
+  _            | _                          => false
+}
+
+// These units have to be open once the day's edits are made.
+fn units_named_by(action: Action) -> List<Text> {
+  match action {
+    :open(_, some(code)) | :move(some(code)) | :merge(code) => [code]
+    :split(codes) | :spin_off(codes) => codes
+    :open(_, none) | :move(none) | :rename(_) | :close => []
+  }
+}
+
+fn Chart.add_unit(edit self, opening: Edit, name: Str) {
+  Edit { line, day, unit: code, .. } = opening
+  if @by_code.has(code) {
+    fail Problem { line, message: "the code {code} has been used before" }
+  }
+
+  @units.push(Unit { code, opened: day, names: [Dated { day, value: name }] })
+  @by_code[code] = UnitId.at(@units, @units.size - 1)
+}
+
+fn Chart.apply(edit self, id: UnitId, change: Edit) {
+  day = change.day
+  named = units_named_by(change.action).map(code => @open_unit(code, day, change.line))
+  match change.action {
+    :open(_, _) | :move(_) => @set_parent(id, named.first())
+    :rename(name) => @units[id].names.push(Dated { day, value: name })
+    :spin_off(_) => @units[id].spin_offs.push(Dated { day, value: named })
+    :merge(_) => @units[id].ending = Dated { day, value: :merged(named[0]) }
+    :split(_) => @units[id].ending = Dated { day, value: :split(named) }
+    :close => @units[id].ending = Dated { day, value: :closed }
+  }
+}
+
+fn Chart.set_parent(edit self, id: UnitId, parent: UnitId?) {
+  if @units[id].parent is some(former) { _ = @units[former].children.swap_remove(id) }
+  if parent is some(next) { _ = @units[next].children.add(id) }
+  @units[id].parent = parent
+}
+
+// A merger takes the remaining subunits along, and they are returned. After a split or a closure
+// there's no telling where they belong.
+fn Chart.hand_over_children(edit self, id: UnitId, change: Edit) -> List<UnitId> {
+  ending = @units[id].ending else return []
+  children = @units[id].children.keys().filter(child => @units[child].is_open_on(change.day))
+  for child in children {
+    :merged(into) = ending.value else fail Problem {
+      line: change.line,
+      message: "{@units[child].code} is still under {change.unit}, so move or close it by that day",
+    }
+
+    @set_parent(child, into)
+  }
+
+  children
+}
+
+fn Chart.is_below_itself(self, id: UnitId) -> Bool {
+  var ancestor = id
+
+  // The climb is bounded, since it may enter a cycle that this unit isn't part of.
+  for _ in 0..@units.size {
+    ancestor = @units[ancestor].parent else return false
+    if ancestor == id { return true }
+  }
+
+  false
+}
+
+// A unit that ends today still moves with its ancestors, for the sake of anyone who transfers out.
+fn Chart.update_places(edit self, take touched: List<UnitId>, day: Day) {
+  var pending = touched
+  while pending.pop() is some(id) {
+    place = @current_place(id)
+    if @units[id].places.last()?.value == place { continue }
+    @units[id].places.push(Dated { day, value: place })
+    for child in @units[id].children {
+      if not (@units[child].ending is some(ending) and ending.day < day) { pending.push(child) }
+    }
+  }
+}
+
+fn Chart.current_place(edit self, id: UnitId) -> PlaceId {
+  var upward: List<UnitId> = [id]
+  while @units[upward[upward.size - 1]].parent is some(parent) { upward.push(parent) }
+
+  var above: PlaceId? = none
+  for unit in reverse upward {
+    place = Place { unit, parent: above }
+    if not @by_position.has(place) {
+      @places.push(place)
+      @by_position[place] = PlaceId.at(@places, @places.size - 1)
+    }
+
+    above = @by_position.get(place)
+  }
+
+  above else panic("the path has the unit itself")
+}
