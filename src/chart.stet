@@ -43,6 +43,12 @@ pub fn Unit.name_on(self, day: Day) -> Str { latest(@names, day) }
 
 pub fn Unit.place_on(self, day: Day) -> PlaceId { latest(@places, day) }
 
+// Returns the first day after `day` on which the unit gets another place, or ends.
+pub fn Unit.next_change_after(self, day: Day) -> Day? {
+  next = @places.get(@places.partition_point(entry => entry.day <= day))
+  next?.day else @ending?.day
+}
+
 fn latest<T>(timeline: [Dated<T>], day: Day) -> read T {
   count = timeline.partition_point(entry => entry.day <= day)
   if count == 0 { panic("a unit is only asked about days since it opened") }

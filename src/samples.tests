@@ -1,8 +1,11 @@
 // Helpers that the tests share.
 import ./chart { Chart }
+import ./classify
 import ./days { Day }
 import ./edits
+import ./employment { Employment }
 import ./input { Rejected }
+import ./jobs
 
 pub const jobs_header = "employee,unit,type,start,end\n"
 pub const chart_header = "date,change,unit,name,parent,into\n"
@@ -36,4 +39,8 @@ pub fn path(org: Chart, id: chart.PlaceId) -> Text {
   place = org.places[id]
   code = org.units[place.unit].code
   if place.parent is some(parent) { "{path(org, parent)}/{code}" } else { code }
+}
+
+pub fn staff_of(org: Chart, rows: Str, as_of: Str = "2026-12-31") -> List<Employment> {
+  classify.employments(jobs.read_spells("{jobs_header}{rows}"), org, day(as_of))
 }

@@ -1,0 +1,114 @@
+// Follows each spell of employment through the chart, and classifies what happened in it.
+import unicode
+import ./chart { Chart, PlaceId, Unit, UnitId }
+import ./days { Day }
+import ./employment { Cause, Conversion, Employment, Move }
+import ./input { Problem }
+import ./jobs { Job, Spell }
+
+// Leaves out whatever comes after `as_of`. It reports the first mistake of every spell.
+pub fn employments(spells: [Spell], org: Chart, as_of: Day) -> List<Employment> {
+  var classified = List<Employment>(), problems = List<Problem>()
+  for spell in spells {
+    if spell.first().start > as_of { continue }
+    each = follow(spell, org, as_of) catch problem {
+      problems.push(problem)
+      continue
+    }
+
+    classified.push(each)
+  }
+
+  input.reject_if_any(problems)
+  classified
+}
+
+fn follow(spell: Spell, org: Chart, as_of: Day) -> Employment {
+  first = spell.first()
+  unit = org.open_unit(first.unit, first.start, first.line)
+  hired_into = org.units[unit].place_on(first.start)
+  departure: Day? = if spell.end() is some(end) and end < as_of { end + 1 } else { none }
+
+  var trail = Trail { day: first.start, place: hired_into }, conversions = List<Conversion>()
+  var current = first
+  for job in spell.jobs[1..] {
+    if job.start > as_of { break }
+    trail.follow_chart(org, current, job.start - 1)
+    trail.start_job(org, job)
+    if unicode.name_key(job.job_type) != unicode.name_key(current.job_type) {
+      conversions.push(Conversion {
+        day: job.start,
+        from_type: current.job_type,
+        to_type: job.job_type,
+      })
+    }
+
+    current = job
+  }
+
+  trail.follow_chart(org, current, if departure is some(gone) { gone - 1 } else { as_of })
+  Employment {
+    employee: first.employee,
+    is_rehire: spell.is_rehire,
+    start: first.start,
+    hired_into,
+    moves: trail.moves,
+    conversions,
+    departure,
+  }
+}
+
+// Where a person is on `day`, and how they got there.
+type Trail { day: Day, place: PlaceId, moves: List<Move> = [] }
+
+fn Trail.go(edit self, day: Day, cause: Cause, to: PlaceId) {
+  if to != @place { @moves.push(Move { day, cause, to }) }
+  (@day, @place) = (day, to)
+}
+
+// Makes the moves that the chart alone causes while the person stays in one job.
+fn Trail.follow_chart(edit self, org: Chart, job: Job, through: Day) {
+  loop {
+    unit = org.units[org.places[@place].unit]
+    day = unit.next_change_after(@day) else return
+    if day > through { return }
+    if unit.ending is some(ending) and ending.day == day {
+      :merged(into) = ending.value else fail Problem {
+        line: job.line,
+        message: "{unit.code} {org.describe_ending(ending)}, so {job.employee} needs a new job from that day",
+      }
+
+      @go(day, :reorganization, org.units[into].place_on(day))
+    } else {
+      @go(day, :reorganization, unit.place_on(day))
+    }
+  }
+}
+
+fn Trail.start_job(edit self, org: Chart, job: Job) {
+  day = job.start
+  from = org.places[@place].unit
+  to = org.open_unit(job.unit, day, job.line)
+  if to == from or is_reassigned(org.units[from], to, day) {
+    @go(day, :reorganization, org.units[to].place_on(day))
+    return
+  }
+
+  // If a unit above both teams moves on the same day, that part of the way is its doing, and
+  // mustn't count as a transfer out of it.
+  @go(day, :reorganization, org.units[from].place_on(day))
+  @go(day, :transfer, org.units[to].place_on(day))
+}
+
+// Says whether the chart sends people from one unit to another on this day.
+fn is_reassigned(from: Unit, to: UnitId, day: Day) -> Bool {
+  if from.ending is some(ending) and ending.day == day {
+    return match ending.value {
+      :merged(into) => into == to
+      :split(into) => into.has(to)
+      :closed => true
+    }
+  }
+
+  from.spin_offs.any(spin_off => spin_off.day == day and spin_off.value.has(to))
+}

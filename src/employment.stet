@@ -1,0 +1,48 @@
+// One person's time with the organization, from a hire to a departure, with each change classified.
+import ./chart { PlaceId }
+import ./days { Day }
+
+pub type Cause = transfer | reorganization
+
+pub data Move { day: Day, cause: Cause, to: PlaceId }
+
+pub data Conversion { day: Day, from_type: Text, to_type: Text }
+
+// Each change takes effect at the start of its day, so `departure` is the day after the last one
+// worked.
+pub data Employment {
+  employee: Text,
+  is_rehire: Bool,
+  start: Day,
+  hired_into: PlaceId,
+  moves: List<Move> = [],
+  conversions: List<Conversion> = [],
+  departure: Day? = none,
+} where is_in_order(start, moves, departure)
+
+fn is_in_order(start: Day, moves: [Move], departure: Day?) -> Bool {
+  (every at in 1..moves.size { moves[at - 1].day <= moves[at].day })
+    and moves.all(move => start < move.day)
+    and if departure is some(gone) {
+      start < gone and moves.all(move => move.day < gone)
+    } else {
+      true
+    }
+}
+
+pub fn Employment.is_employed_on(self, day: Int) -> Bool {
+  @start <= day and not (@departure is some(gone) and gone <= day)
+}
+
+// Returns where the person was once the first `move_count` moves had been made.
+pub fn Employment.place_after(self, move_count: Size) -> PlaceId {
+  require move_count <= @moves.size
+
+  if move_count == 0 { @hired_into } else { @moves[move_count - 1].to }
+}
+
+pub fn Employment.place_on(self, day: Int) -> PlaceId {
+  @place_after(@moves.partition_point(move => move.day <= day))
+}
+
+pub fn Employment.last_place(self) -> PlaceId { @place_after(@moves.size) }
