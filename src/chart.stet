@@ -35,6 +35,17 @@ pub type Chart {
 
 pub fn Chart.find(self, code: Str) -> UnitId? { @by_code.get(code) }
 
+// Writes a place as the codes of its units, as in ENG/WEB.
+pub fn Chart.path(self, id: PlaceId) -> Text {
+  var upward = List<Str>(), next: PlaceId? = id
+  while next is some(place) {
+    upward.push(@units[@places[place].unit].code)
+    next = @places[place].parent
+  }
+
+  upward.reversed().join("/")
+}
+
 pub fn Unit.is_open_on(self, day: Day) -> Bool { @opened <= day and not @has_ended_by(day) }
 
 pub fn Unit.has_ended_by(self, day: Day) -> Bool { @ending is some(ending) and ending.day <= day }

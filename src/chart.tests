@@ -1,9 +1,9 @@
-import ./samples { chart_with, day, path, problems }
+import ./samples { chart_with, day, problems }
 
 // Lists the units that are open on this date.
 fn Chart.paths_on(self, date: Str) -> Text {
   open = @units.filter(unit => unit.is_open_on(day(date)))
-  open.map(unit => path(self, unit.place_on(day(date)))).sorted().join(" ")
+  open.map(unit => @path(unit.place_on(day(date)))).sorted().join(" ")
 }
 
 fn problems_of(rows: Str) -> List<Text> {

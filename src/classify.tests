@@ -1,10 +1,10 @@
-import ./samples { chart_with, day, path, problems, staff_of }
+import ./samples { chart_with, day, problems, staff_of }
 
 // Describes the moves of Ann, who joins WEB in January and then has these jobs.
 fn moves_of(chart_rows: Str, job_rows: Str = "") -> List<Text> {
   org = chart_with(chart_rows)
   [ann] = staff_of(org, "ann,WEB,staff,2025-01-01,\n{job_rows}") else panic("she never leaves")
-  ann.moves.map(move => "{days.show(move.day)} {move.cause.name} {path(org, move.to)}")
+  ann.moves.map(move => "{days.show(move.day)} {move.cause.name} {org.path(move.to)}")
 }
 
 fn problems_of(chart_rows: Str, job_rows: Str) -> List<Text> {

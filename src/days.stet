@@ -7,3 +7,14 @@ pub type Day = time.DayNumber
 pub fn parse(text: Str) -> Day? { time.Date.parse(text).map(date => date.day_number()) }
 
 pub fn show(day: Day) -> Text { "{time.Date.from_day_number(day)}" }
+
+// Both ends are included.
+pub data Period { from: Day, to: Day } where from <= to
+
+pub fn Period.has(self, day: Int) -> Bool { @from <= day <= @to }
+
+// Returns January 1 of the year before, so that a period from then has hires who are a year old.
+pub fn start_of_previous_year(day: Day) -> Day {
+  year = max(time.Date.from_day_number(day).year - 1, 0)  // The calendar has no year before 0.
+  (time.Date.of(year, 1, 1) else panic("every year has a January 1")).day_number()
+}

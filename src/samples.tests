@@ -34,13 +34,6 @@ pub fn chart_with(rows: Str, as_of: Str = "2026-12-31") -> Chart {
   chart.build(edits.read_edits("{chart_header}{start}\n{rows}"), day(as_of))
 }
 
-// Writes a place as its units' codes, as in ENG/WEB.
-pub fn path(org: Chart, id: chart.PlaceId) -> Text {
-  place = org.places[id]
-  code = org.units[place.unit].code
-  if place.parent is some(parent) { "{path(org, parent)}/{code}" } else { code }
-}
-
 pub fn staff_of(org: Chart, rows: Str, as_of: Str = "2026-12-31") -> List<Employment> {
   classify.employments(jobs.read_spells("{jobs_header}{rows}"), org, day(as_of))
 }
