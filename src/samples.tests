@@ -1,7 +1,7 @@
 // Helpers that the tests share.
 import ./chart { Chart }
 import ./classify
-import ./days { Day }
+import ./days { Day, Period }
 import ./edits
 import ./employment { Employment }
 import ./input { Rejected }
@@ -37,3 +37,5 @@ pub fn chart_with(rows: Str, as_of: Str = "2026-12-31") -> Chart {
 pub fn staff_of(org: Chart, rows: Str, as_of: Str = "2026-12-31") -> List<Employment> {
   classify.employments(jobs.read_spells("{jobs_header}{rows}"), org, day(as_of))
 }
+
+pub fn year_2025() -> Period { Period { from: day("2025-01-01"), to: day("2025-12-31") } }

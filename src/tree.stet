@@ -1,0 +1,76 @@
+// The rows of a report, as a tree. A row counts the people in it and in every row below it.
+
+// Row 0 is the whole organization, and someone who isn't employed is `outside` every row.
+pub const root = 0
+pub const outside = -1
+
+pub type Tree { parents: List<Int> = [outside] }
+  claim @parents.size > 0 and @parents[root] == outside
+  claim every row in 1..@parents.size { root <= @parents[row] < row }
+
+pub fn Tree.new() -> Tree { Tree {} }
+
+pub fn Tree.size(self) -> Size { @parents.size }
+
+// Returns the new row.
+pub fn Tree.add_row(edit self, parent: Int) -> Int {
+  require root <= parent < @size()
+
+  @parents.push(parent)
+  @parents.size - 1
+}
+
+// Returns the lowest row that holds both.
+pub fn Tree.common_row(self, first: Int, second: Int) -> Int {
+  require root <= first < @size(), root <= second < @size()
+
+  var a = first, b = second
+  while a != b {
+    if a > b { a = @parents[a] } else { b = @parents[b] }
+  }
+
+  a
+}
+
+// A number for each row.
+pub type Tally { counts: Map<Int, Int> = Map() }
+
+pub fn Tally.new() -> Tally { Tally {} }
+
+pub fn Tally.at(self, row: Int) -> Int { @counts.get(row) else 0 }
+
+// Adds one for each row that a person enters by going between these two. Swapping them gives the
+// rows that the person leaves.
+pub fn Tally.count_entry(edit self, tree: Tree, from: Int, to: Int) {
+  require outside <= from < tree.size(), outside <= to < tree.size()
+
+  // Parents come before their children, so the later of two rows can't hold the other.
+  var origin = from, destination = to
+  while origin != destination {
+    if origin > destination {
+      origin = tree.parents[origin]
+    } else {
+      @counts.increment(destination)
+      destination = tree.parents[destination]
+    }
+  }
+}
+
+// Adds one for a row and for each row above it.
+pub fn Tally.count_in(edit self, tree: Tree, row: Int) { @count_entry(tree, outside, row) }
+
+// Lists each row, with its depth, ahead of the rows below it. Siblings are in order of `key`.
+pub fn Tree.in_reading_order(self, key: fn(Int) -> Text) -> List<(Int, Int)> {
+  var children = List.filled(@size(), List<Int>())
+  for row in 1..@size() { children[@parents[row]].push(row) }
+
+  var ordered = List<(Int, Int)>(), pending: List<(Int, Int)> = [(root, 0)]
+  while pending.pop() is some((row, depth)) {
+    ordered.push((row, depth))
+    for child in reverse children[row].sorted_by(each => key(each)) {
+      pending.push((child, depth + 1))
+    }
+  }
+
+  ordered
+}
