@@ -11,6 +11,8 @@ import ./days { Day, Period }
 import ./edits
 import ./input { Problem, Rejected }
 import ./jobs
+import ./report { Report }
+import ./views
 
 // Reports headcount, transfers and early departures through a changing organization chart.
 data Options {
@@ -19,6 +21,7 @@ data Options {
   from: time.Date?,      // the period's first day (default: January 1 of the year before --to)
   to: time.Date?,        // the period's last day (default: today)
   as_of: time.Date?,     // take this date to be today
+  changes: Bool,         // list every change in the period, in place of the report
 }
 
 Options is cli.Cli {
@@ -63,7 +66,12 @@ fn run(options: Options) {
   staff =
     blaming(options.jobs_file, () => classify.employments(jobs.read_spells(jobs_text), org, as_of))
 
-  output = changes.as_text(org, all_edits, staff, period)
+  output = if options.changes {
+    changes.as_text(org, all_edits, staff, period)
+  } else {
+    Report(staff, views.chart_of_the_time(org, period), period).as_text()
+  }
+
   io.with_stdout(print => print(output)) catch e { fail Failure.output_lost("{e}") }
 }
 

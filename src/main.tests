@@ -4,6 +4,7 @@ import ./samples { chart_header, jobs_header }
 
 const example_jobs: [u8] = embed "../example/jobs.csv"
 const example_chart: [u8] = embed "../example/chart.csv"
+const report_then: [u8] = embed "../example/then.txt"
 
 const example = "jobs.csv chart.csv --as-of 2026-12-31"
 
@@ -16,6 +17,12 @@ fn prints(lines: Str) -> CommandResult { CommandResult { stdout: "{lines}\n" } }
 
 fn refusal(exit_code: u8, messages: [Str]) -> CommandResult {
   CommandResult { exit_code, stderr: messages.map(message => "retention: {message}\n").join("") }
+}
+
+test "the example under the chart of the time" with scenarios {
+  with_example(() => {
+    expect run_command(example) == CommandResult { stdout: report_then.utf8_lossy() }
+  })
 }
 
 test "every change in the period is listed with its kind" with scenarios {
@@ -36,7 +43,7 @@ test "every change in the period is listed with its kind" with scenarios {
     2026-02-28  ivo       departure       from OPS/HELP
     """
   with_example(() => {
-    expect run_command("{example} --from 2025-07-01 --to 2026-02-28") == prints(expected)
+    expect run_command("{example} --changes --from 2025-07-01 --to 2026-02-28") == prints(expected)
   })
 }
 

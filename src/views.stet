@@ -5,7 +5,12 @@ import ./tree { Tree }
 
 pub data Label { code: Text, name: Text, notes: List<Text> = [] }
 
-pub type View { pub readonly tree: Tree, pub readonly labels: List<Label>, rows: List<Int> }
+pub type View {
+  pub readonly title: Text,
+  pub readonly tree: Tree,
+  pub readonly labels: List<Label>,
+  rows: List<Int>,
+}
 
 pub fn View.row_of(self, place: PlaceId) -> Int { @rows[Int(place)] }
 
@@ -30,7 +35,7 @@ pub fn chart_of_the_time(org: Chart, period: Period) -> View {
     }
   }
 
-  View { tree: rows_tree, labels, rows }
+  View { title: "the chart of the time", tree: rows_tree, labels, rows }
 }
 
 // Names a unit as it was last known in a place, which it left on `vacated`.

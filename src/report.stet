@@ -1,0 +1,88 @@
+// Puts the figures into tables.
+import unicode
+import ./days { Period }
+import ./employment { Employment }
+import ./headcount { Headcount }
+import ./tree
+import ./views { View }
+
+pub type Report { view: View, period: Period, movements: Headcount }
+
+pub fn Report.new(staff: [Employment], take view: View, period: Period) -> Report {
+  movements = headcount.count(staff, view, period)
+  Report { view, period, movements }
+}
+
+// A heading takes two lines, to keep the table narrow.
+table Column       | upper: Str | lower: Str {
+  opening          | ""         | "Opening"
+  hires            | ""         | "Hires"
+  rehires          | ""         | "Rehires"
+  transfers_in     | "Transfer" | "in"
+  reorganized_in   | "Reorg"    | "in"
+  departures       | ""         | "Departures"
+  transfers_out    | "Transfer" | "out"
+  reorganized_out  | "Reorg"    | "out"
+  closing          | ""         | "Closing"
+  transfers_within | "Transfer" | "within"
+  conversions      | ""         | "Conversions"
+}
+
+fn figure(movements: Headcount, column: Column, row: Int) -> Int {
+  match column {
+    :opening => movements.opening.at(row)
+    :hires => movements.hires.at(row)
+    :rehires => movements.rehires.at(row)
+    :transfers_in => movements.transfers.arrived.at(row)
+    :reorganized_in => movements.reorganizations.arrived.at(row)
+    :departures => movements.departures.at(row)
+    :transfers_out => movements.transfers.left.at(row)
+    :reorganized_out => movements.reorganizations.left.at(row)
+    :closing => movements.closing.at(row)
+    :transfers_within => movements.transfers_within.at(row)
+    :conversions => movements.conversions.at(row)
+  }
+}
+
+// Lists the rows that had anyone, with their depths. The total is always there.
+fn Report.shown_rows(self) -> List<(Int, Int)> {
+  ordered = @view.tree.in_reading_order(row => unicode.name_key(@view.labels[row].name))
+  ordered.filter(((row, _)) => row == tree.root or @movements.has_anyone(row))
+}
+
+pub fn Report.as_text(self) -> Text {
+  span = "from {days.show(@period.from)} to {days.show(@period.to)}"
+  "Headcount {span}, under {@view.title}\n\n{@headcount_table()}"
+}
+
+fn Report.headcount_table(self) -> Text {
+  var lines: List<List<Text>> = [
+    line("", Column.all.map(column => copy column.upper)),
+    line("Unit", Column.all.map(column => copy column.lower)),
+  ]
+  for (row, depth) in @shown_rows() {
+    figures = Column.all.map(column => figure(@movements, column, row).with_commas())
+    lines.push(line(@caption(row, depth), figures))
+  }
+
+  align(lines)
+}
+
+fn Report.caption(self, row: Int, depth: Int) -> Text {
+  label = @view.labels[row]
+  notes = if label.notes.is_empty() { "" } else { " ({label.notes.join(", ")})" }
+  "{"  ".repeat(depth)}{label.name}{notes}"
+}
+
+fn line(caption: Str, cells: [Text]) -> List<Text> {
+  var whole: List<Text> = [caption]
+  whole.extend(cells)
+  whole
+}
+
+// The captions are aligned to the left, and the figures to the right.
+fn align(lines: [List<Text>]) -> Text {
+  var alignments = List.filled(lines[0].size, unicode.Align.right)
+  alignments[0] = :left
+  unicode.format_table(lines, alignments)
+}
