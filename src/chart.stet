@@ -50,6 +50,15 @@ pub fn Unit.is_open_on(self, day: Day) -> Bool { @opened <= day and not @has_end
 
 pub fn Unit.has_ended_by(self, day: Day) -> Bool { @ending is some(ending) and ending.day <= day }
 
+// Returns the units that took over when this one ended.
+pub fn Unit.successors(self) -> List<UnitId> {
+  match @ending?.value {
+    some(:merged(into)) => [into]
+    some(:split(into)) => into
+    some(:closed) | none => []
+  }
+}
+
 pub fn Unit.name_on(self, day: Day) -> Str { latest(@names, day) }
 
 pub fn Unit.place_on(self, day: Day) -> PlaceId { latest(@places, day) }

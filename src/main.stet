@@ -16,21 +16,25 @@ import ./views
 
 // Reports headcount, transfers and early departures through a changing organization chart.
 data Options {
-  jobs_file: cli.File,   // CSV with the columns employee, unit, type, start, end
+  jobs_file: cli.File,  // CSV with the columns employee, unit, type, start, end
   chart_file: cli.File,  // CSV with the columns date, change, unit, name, parent, into
-  from: time.Date?,      // the period's first day (default: January 1 of the year before --to)
-  to: time.Date?,        // the period's last day (default: today)
-  as_of: time.Date?,     // take this date to be today
-  changes: Bool,         // list every change in the period, in place of the report
+  chart: WhichChart = :today,  // the chart to report under: today's, or the one of the time
+  from: time.Date?,  // the period's first day (default: January 1 of the year before --to)
+  to: time.Date?,  // the period's last day (default: today)
+  as_of: time.Date?,  // take this date to be today
+  changes: Bool,  // list every change in the period, in place of the report
 }
 
 Options is cli.Cli {
   jobs_file as "JOBS",
   chart_file as "CHART",
+  chart as "--chart",
   from as "--from DATE",
   to as "--to DATE",
   as_of as "--as-of DATE"
 }
+
+type WhichChart = today | then
 
 type Failure = invalid_records(file: Text, List<Problem>) | cannot_start(Text) | output_lost(Text)
 
@@ -69,7 +73,12 @@ fn run(options: Options) {
   output = if options.changes {
     changes.as_text(org, all_edits, staff, period)
   } else {
-    Report(staff, views.chart_of_the_time(org, period), period).as_text()
+    view = match options.chart {
+      :today => views.todays_chart(org, as_of)
+      :then => views.chart_of_the_time(org, period)
+    }
+
+    Report(staff, view, period).as_text()
   }
 
   io.with_stdout(print => print(output)) catch e { fail Failure.output_lost("{e}") }

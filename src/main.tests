@@ -4,6 +4,7 @@ import ./samples { chart_header, jobs_header }
 
 const example_jobs: [u8] = embed "../example/jobs.csv"
 const example_chart: [u8] = embed "../example/chart.csv"
+const report_today: [u8] = embed "../example/today.txt"
 const report_then: [u8] = embed "../example/then.txt"
 
 const example = "jobs.csv chart.csv --as-of 2026-12-31"
@@ -19,9 +20,11 @@ fn refusal(exit_code: u8, messages: [Str]) -> CommandResult {
   CommandResult { exit_code, stderr: messages.map(message => "retention: {message}\n").join("") }
 }
 
-test "the example under the chart of the time" with scenarios {
+test "the example under each chart" with scenarios {
   with_example(() => {
-    expect run_command(example) == CommandResult { stdout: report_then.utf8_lossy() }
+    expect run_command(example) == CommandResult { stdout: report_today.utf8_lossy() }
+    expect run_command("{example} --chart then")
+      == CommandResult { stdout: report_then.utf8_lossy() }
   })
 }
 

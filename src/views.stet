@@ -1,6 +1,6 @@
 // Decides which rows a report has, and which row each place in the chart is counted in.
-import ./chart { Chart, PlaceId }
-import ./days { Period }
+import ./chart { Chart, PlaceId, Unit, UnitId }
+import ./days { Day, Period }
 import ./tree { Tree }
 
 pub data Label { code: Text, name: Text, notes: List<Text> = [] }
@@ -39,7 +39,7 @@ pub fn chart_of_the_time(org: Chart, period: Period) -> View {
 }
 
 // Names a unit as it was last known in a place, which it left on `vacated`.
-fn label_of_the_time(unit: chart.Unit, vacated: days.Day?, period: Period) -> Label {
+fn label_of_the_time(unit: Unit, vacated: Day?, period: Period) -> Label {
   last_day = if vacated is some(day) { min(day - 1, period.to) } else { period.to }
   name = unit.name_on(last_day)
   first_name = unit.name_on((period.from - 1).clamp(unit.opened, last_day))
@@ -48,4 +48,52 @@ fn label_of_the_time(unit: chart.Unit, vacated: days.Day?, period: Period) -> La
   if first_name != name { notes.push("was {first_name}") }
   if last_day < period.to { notes.push("until {days.show(last_day)}") }
   Label { code: unit.code, name, notes }
+}
+
+// Each unit that's open today has a row, and the past is counted in those rows too.
+//
+// The past of a unit that was split can't be shared out among its successors, since those who had
+// already left belong to none of them. It keeps its own row, and so does a unit that was closed.
+pub fn todays_chart(org: Chart, today: Day) -> View {
+  var rows_tree = Tree.new(), labels: List<Label> = [whole_organization()]
+  var unit_rows = Map<UnitId, Int>()
+  for id in parents_and_successors_first(org, today) {
+    unit = org.units[id]
+    successors = unit.successors().map(successor => unit_rows[successor])
+    if successors.first() is some(heir) and successors.all(row => row == heir) {
+      unit_rows[id] = heir
+      continue
+    }
+
+    var parent = successors.first()
+      else if unit.parent is some(above) { unit_rows[above] } else { tree.root }
+    for row in successors { parent = rows_tree.common_row(parent, row) }
+    unit_rows[id] = rows_tree.add_row(parent)
+    labels.push(todays_label(unit, today))
+  }
+
+  rows = org.places.map(place => unit_rows[place.unit])
+  View { title: "the chart of {days.show(today)}", tree: rows_tree, labels, rows }
+}
+
+// A successor outlives the unit that it succeeds, and a parent lasts at least as long as its child.
+// Among units that last equally long, the parent's place comes first.
+fn parents_and_successors_first(org: Chart, today: Day) -> List<UnitId> {
+  var ids = List<UnitId>()
+  for id: UnitId, _ in org.units { ids.push(id) }
+  ids.sorted_by(id => {
+    unit = org.units[id]
+    gone: Int = if unit.ending is some(ending) { ending.day } else { today + 1 }
+    (-gone, Int(unit.place_on(today)))
+  })
+}
+
+fn todays_label(unit: Unit, today: Day) -> Label {
+  var label = Label { code: unit.code, name: unit.name_on(today) }
+  if unit.ending is some(ending) {
+    fate = if ending.value is :closed { "closed" } else { "split" }
+    label.notes.push("{fate} {days.show(ending.day)}")
+  }
+
+  label
 }
