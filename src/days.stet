@@ -18,3 +18,8 @@ pub fn start_of_previous_year(day: Day) -> Day {
   year = max(time.Date.from_day_number(day).year - 1, 0)  // The calendar has no year before 0.
   (time.Date.of(year, 1, 1) else panic("every year has a January 1")).day_number()
 }
+
+// A day that the later month lacks becomes its last. Returns none after the year 9999.
+pub fn months_after(day: Day, months: Int) -> Day? {
+  time.Date.from_day_number(day).plus_months(months).map(date => date.day_number())
+}

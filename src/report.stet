@@ -1,16 +1,26 @@
 // Puts the figures into tables.
 import unicode
-import ./days { Period }
+import ./days { Day, Period }
 import ./employment { Employment }
 import ./headcount { Headcount }
-import ./tree
+import ./retention { Milestone, Outcome }
+import ./tree { Tally }
 import ./views { View }
 
-pub type Report { view: View, period: Period, movements: Headcount }
+pub type Report {
+  view: View,
+  period: Period,
+  today: Day,
+  movements: Headcount,
+  early_departures: Tally,
+  outcomes: List<Outcome>,  // One for each milestone.
+}
 
-pub fn Report.new(staff: [Employment], take view: View, period: Period) -> Report {
+pub fn Report.new(staff: [Employment], take view: View, period: Period, today: Day) -> Report {
   movements = headcount.count(staff, view, period)
-  Report { view, period, movements }
+  early_departures = retention.early_departures(staff, view, period)
+  outcomes = Milestone.all.map(each => retention.at_milestone(staff, view, period, each, today))
+  Report { view, period, today, movements, early_departures, outcomes }
 }
 
 // A heading takes two lines, to keep the table narrow.
@@ -52,7 +62,13 @@ fn Report.shown_rows(self) -> List<(Int, Int)> {
 
 pub fn Report.as_text(self) -> Text {
   span = "from {days.show(@period.from)} to {days.show(@period.to)}"
-  "Headcount {span}, under {@view.title}\n\n{@headcount_table()}"
+  [
+    "Headcount {span}, under {@view.title}\n",
+    @headcount_table(),
+    "Retention of those who started {span}, as of {days.show(@today)}\n",
+    @retention_table(),
+    "Starters count for the unit that hired them, and only at milestones they've had time to reach.\n",
+  ].join("\n")
 }
 
 fn Report.headcount_table(self) -> Text {
@@ -66,6 +82,29 @@ fn Report.headcount_table(self) -> Text {
   }
 
   align(lines)
+}
+
+fn Report.retention_table(self) -> Text {
+  var lines: List<List<Text>> = [
+    line("", ["", "Left in"]) + Milestone.all.map(_ => copy "Still here"),
+    line("Unit", ["Started", "first year"]) + Milestone.all.map(each => "at {each.title}"),
+  ]
+  for (row, depth) in @shown_rows() {
+    started = @movements.hires.at(row) + @movements.rehires.at(row)
+    if started == 0 and row != tree.root { continue }
+    counts = [started.with_commas(), @early_departures.at(row).with_commas()]
+    lines.push(line(@caption(row, depth), counts) + @outcomes.map(outcome => share(outcome, row)))
+  }
+
+  align(lines)
+}
+
+fn share(outcome: Outcome, row: Int) -> Text {
+  retained = outcome.retained.at(row)
+  eligible = outcome.eligible.at(row)
+  if eligible == 0 { return "-" }
+  percent = "{retention.percent(retained, eligible)}%"
+  "{retained.with_commas()}/{eligible.with_commas()} {percent.pad_start(4)}"
 }
 
 fn Report.caption(self, row: Int, depth: Int) -> Text {
