@@ -1,5 +1,6 @@
 // These tests run the real main on a simulated machine.
 import server/scenarios { CommandResult, run_command, start_command, write_file }
+import ./company { simulate_company }
 import ./samples { chart_header, jobs_header }
 
 const example_jobs: [u8] = embed "../example/jobs.csv"
@@ -84,5 +85,22 @@ test "a reader that goes away ends the tool with 141" with scenarios {
     process = start_command(example)
     process.close_output()
     expect process.wait_for_exit(1m) == 141
+  })
+}
+
+test "a random company's records are accepted, and its changes are classified" (seed: u32)
+    with scenarios {
+  company = simulate_company(seed)
+  with_example(() => {
+    write_file("jobs.csv", company.jobs_file())
+    write_file("chart.csv", company.chart_file())
+    listed = run_command("jobs.csv chart.csv --changes --from 2024-01-01 --as-of 2035-01-01")
+    expect listed.stderr == ""
+    for kind in ["hire", "rehire", "transfer", "conversion", "departure"] {
+      dates =
+        listed.stdout.lines().filter(line => line.words().has(kind)).map(line => copy line[..10])
+      expect dates
+        == company.events.filter(event => event.kind == kind).map(event => "{event.date}")
+    }
   })
 }

@@ -1,0 +1,164 @@
+// A random company, simulated a day at a time. It writes the two input files as it goes, and keeps
+// its own account of what happened. It uses none of the program's code.
+import random
+import time { Date }
+
+// The codes of a unit and its ancestors, from the top. It starts with "Whole", for the company, and
+// is empty for someone who isn't employed.
+pub type Route = List<Text>
+
+pub data Team { parent: Text, is_open: Bool = true, heirs: List<Text> = [] }
+pub data Worker { route: Route, job_type: Text, started: Date }
+pub data State { date: Date, teams: Map<Text, Team> = Map(), workers: Map<Text, Worker> = Map() }
+pub data Event { date: Date, kind: Text, from: Route = [], to: Route = [] }
+
+pub type Company {
+  pub readonly states: List<State> = [],  // One for the end of each day on which anything happened.
+  pub readonly events: List<Event> = [],
+  chart_rows: List<Text> = [],
+  job_rows: Map<Text, List<Text>> = Map(),  // A person's last row lacks its end while they work.
+  now: State,
+  rng: random.Rng,
+}
+
+pub fn later(date: Date, count: Int) -> Date { date.plus_days(count) else panic("it's near 2024") }
+
+pub fn simulate_company(seed: u32) -> Company {
+  first = Date.of(2024, 1, 1) else panic("that's a date")
+  var company = Company { now: State { date: first }, rng: random.new(seed) }
+  for _ in 0..4 { _ = company.open_team() }
+  for _ in 0..30 {
+    company.live_one_day()
+    gap = [1, 1, 28, 29, 30, 60, 90][company.rng.below(7)]
+    company.now.date = later(company.now.date, gap)
+  }
+
+  company
+}
+
+pub fn Company.chart_file(self) -> Text {
+  "date,change,unit,name,parent,into\n{@chart_rows.reversed().join("\n")}"
+}
+
+pub fn Company.jobs_file(self) -> Text {
+  "employee,unit,type,start,end\n{@job_rows.values().flat_map(rows => rows.reversed()).join("\n")}"
+}
+
+fn State.route(self, code: Str) -> Route {
+  if code == "" { ["Whole"] } else { @route(@teams[code].parent) + [code] }
+}
+
+fn Company.open_codes(self) -> List<Text> {
+  @now.teams.keys().filter(code => @now.teams[code].is_open)
+}
+
+fn Company.any_team(edit self) -> Text {
+  codes = @open_codes()
+  codes[@rng.below(codes.size)]
+}
+
+fn Company.open_team(edit self) -> Text {
+  code = "U{@now.teams.size}"
+  parent = if @now.teams.is_empty() or @rng.below(4) == 0 { "" } else { @any_team() }
+  @now.teams[code] = Team { parent }
+  @chart_rows.push("{@now.date},open,{code},{code},{parent},")
+  code
+}
+
+fn Company.live_one_day(edit self) {
+  var settled = Set<Text>(), spin_offs = List<(Text, Text)>()
+  if @states.is_empty() { settled.extend(@open_codes()) }
+  for _ in 0..@rng.below(4) { @edit_chart(edit settled, edit spin_offs) }
+  for name in ["ann", "bo", "cy", "di", "ed", "flo"] {
+    if @now.workers.has(name) { @work(name, spin_offs) } else if @rng.below(3) == 0 { @hire(name) }
+  }
+
+  @states.push(@now)
+}
+
+// Makes one random edit, unless it would be invalid. `settled` units can't be edited again today.
+fn Company.edit_chart(edit self, edit settled: Set<Text>, edit spin_offs: List<(Text, Text)>) {
+  code = @any_team()
+  other = if @rng.below(3) == 0 { @open_team() } else { @any_team() }
+  third = @any_team()
+  was_settled = settled.has(code)
+  settled.extend([code, other, third, @now.teams[other].parent])
+  if was_settled or code == other or code == @now.teams[other].parent { return }
+
+  children = @open_codes().filter(child => @now.teams[child].parent == code)
+  is_apart = not @now.route(other).has(code)
+  date = @now.date
+  match @rng.below(6) {
+    0 | 1 if is_apart => {
+      parent = if @rng.below(4) == 0 { "" } else { other }
+      @now.teams[code].parent = parent
+      @chart_rows.push("{date},move,{code},,{parent},")
+    }
+    2 if is_apart => {
+      @end_team(code, "merge", [other])
+      for child in children { @now.teams[child].parent = other }
+      settled.extend(children)
+    }
+    3 if children.is_empty() and third != code and third != other =>
+      @end_team(code, "split", [other, third])
+    4 if children.is_empty() => @end_team(code, "close", [])
+    else => {
+      spin_offs.push((code, other))
+      @chart_rows.push("{date},split,{code},,,{code};{other}")
+    }
+  }
+}
+
+fn Company.end_team(edit self, code: Str, verb: Str, heirs: [Text]) {
+  @now.teams[code] = Team { ..@now.teams[code], is_open: false, heirs }
+  @chart_rows.push("{@now.date},{verb},{code},,,{heirs.join(";")}")
+}
+
+fn Company.hire(edit self, name: Str) {
+  code = @any_team()
+  @note(if @job_rows.has(name) { "rehire" } else { "hire" }, [], @now.route(code))
+  @now.workers[name] = Worker { route: @now.route(code), job_type: "intern", started: @now.date }
+  @job_rows.get_or_insert(name, []).push("{name},{code},intern,{@now.date},")
+}
+
+fn Company.work(edit self, name: Str, spin_offs: [(Text, Text)]) {
+  before = @now.workers[name]
+  if @rng.below(7) == 0 {
+    @note("departure", before.route, [])
+    @end_job(name)
+    _ = @now.workers.swap_remove(name)
+    return
+  }
+
+  code = before.route[before.route.size - 1]
+  team = @now.teams[code]
+  var sent_to = team.heirs + spin_offs.filter(pair => pair.0 == code).map(pair => pair.1)
+  if team.is_open { sent_to.push(code) } else if sent_to.is_empty() { sent_to = @open_codes() }
+  next = if @rng.below(4) == 0 { @any_team() } else { sent_to[@rng.below(sent_to.size)] }
+  route = @now.route(next)
+  if sent_to.has(next) {
+    @note("reorganization", before.route, route)
+  } else {
+    @note("reorganization", before.route, @now.route(code))
+    @note("transfer", @now.route(code), route)
+  }
+
+  job_type = if @rng.below(5) == 0 { "type {@rng.below(2)}" } else { before.job_type }
+  if job_type != before.job_type { @note("conversion", route, route) }
+  @now.workers[name] = Worker { ..before, route, job_type }
+
+  needs_no_record = (next == code or team.heirs == [next]) and job_type == before.job_type
+  if needs_no_record and @rng.below(3) > 0 { return }
+  if @rng.below(2) == 0 { @end_job(name) }
+  @job_rows[name].push("{name},{next},{job_type},{@now.date},")
+}
+
+fn Company.end_job(edit self, name: Str) {
+  last_day = later(@now.date, -1)
+  edit rows = @job_rows[name]
+  rows[rows.size - 1].add("{last_day}")
+}
+
+fn Company.note(edit self, kind: Str, from: [Text], to: [Text]) {
+  @events.push(Event { date: @now.date, kind, from, to })
+}
