@@ -1,6 +1,7 @@
 // These tests run the real main on a simulated machine.
 import server/scenarios { CommandResult, run_command, start_command, write_file }
-import ./company { simulate_company }
+import ./company { later, simulate_company }
+import ./model
 import ./samples { chart_header, jobs_header }
 
 const example_jobs: [u8] = embed "../example/jobs.csv"
@@ -101,6 +102,28 @@ test "a random company's records are accepted, and its changes are classified" (
         listed.stdout.lines().filter(line => line.words().has(kind)).map(line => copy line[..10])
       expect dates
         == company.events.filter(event => event.kind == kind).map(event => "{event.date}")
+    }
+  })
+}
+
+// Each date is the one before it, plus one of these.
+type Gap = Int where 0 <= it <= 500
+
+test "the whole report matches a slow model" (seed: u32, lead: Gap, length: Gap, wait: Gap)
+    with scenarios {
+  company = simulate_company(seed)
+  from = later(company.states[0].date, lead)
+  to = later(from, length)
+  today = later(to, wait)
+  with_example(() => {
+    write_file("jobs.csv", company.jobs_file())
+    write_file("chart.csv", company.chart_file())
+    for which in ["today", "then"] {
+      printed =
+        run_command("jobs.csv chart.csv --from {from} --to {to} --as-of {today} --chart {which}")
+      expect printed.stderr == ""
+      question = model.Question { from, to, today, is_todays_chart: which == "today" }
+      expect model.printed_tables(printed.stdout) == model.expected_tables(company, question)
     }
   })
 }

@@ -1,0 +1,138 @@
+// Works out the report for a simulated company, slowly and straight from README.md's words. It uses
+// none of the program's code.
+import time { Date }
+import ./company { Company, Route, State, later }
+
+pub data Question { from: Date, to: Date, today: Date, is_todays_chart: Bool }
+
+// Maps each row's route to its cells, with single spaces between them.
+pub data Tables { headcount: Map<Route, Text> = Map(), retention: Map<Route, Text> = Map() }
+
+pub fn expected_tables(company: Company, question: Question) -> Tables {
+  model = Model { company, question, today: state_on(company, question.today) }
+  var rows = Set.of<Route>([["Whole"]])
+  for event in company.events {
+    if event.date > question.to { break }
+    route = model.restated(event.to)
+    for size in 1..=route.size { _ = rows.add(route[..size]) }
+  }
+
+  var tables = Tables {}
+  for row in rows {
+    figures = model.headcount(row)
+    if row.size == 1 or figures.any(figure => figure != 0) {
+      tables.headcount[row] = figures.map(figure => "{figure}").join(" ")
+    }
+
+    cells = model.retention(row)
+    if row.size == 1 or cells[0] != "0" { tables.retention[row] = cells.join(" ") }
+  }
+
+  tables
+}
+
+fn state_on(company: Company, date: Date) -> State {
+  company.states.last_where(state => state.date <= date) else State { date }
+}
+
+type Model { company: read Company, question: Question, today: State }
+
+fn Model.restated(self, route: Route) -> Route {
+  if @question.is_todays_chart and route.last() is some(code) { @route_today(code) } else { route }
+}
+
+fn Model.route_today(self, code: Str) -> Route {
+  if code == "" { return ["Whole"] }
+  team = @today.teams[code]
+  heirs = team.heirs.map(heir => @route_today(heir))
+  if heirs.is_empty() { return @route_today(team.parent) + [code] }
+  if heirs.all(heir => heir == heirs[0]) { return heirs[0] }
+
+  var shared = copy heirs[0]
+  while not heirs.all(heir => heir.first_items(shared.size) == shared) { _ = shared.pop() }
+  shared + [code]
+}
+
+fn Model.holds(self, row: Route, route: Route) -> Bool {
+  @restated(route).first_items(row.size) == row
+}
+
+fn Model.present(self, row: Route, date: Date) -> Int {
+  state_on(@company, date).workers.count((_, worker) => @holds(row, worker.route))
+}
+
+fn Model.happened(self, row: Route, kind: Str, was_in: Bool, is_in: Bool) -> Int {
+  @company.events.count(event => {
+    @question.from <= event.date <= @question.to
+      and event.kind == kind
+      and @holds(row, event.from) == was_in
+      and @holds(row, event.to) == is_in
+  })
+}
+
+fn Model.headcount(self, row: Route) -> List<Int> {
+  [@present(row, later(@question.from, -1))]
+    + ["hire", "rehire", "transfer", "reorganization"].map(
+      kind => @happened(row, kind, false, true)
+    )
+    + ["departure", "transfer", "reorganization"].map(kind => @happened(row, kind, true, false))
+    + [@present(row, @question.to)]
+    + ["transfer", "conversion"].map(kind => @happened(row, kind, true, true))
+}
+
+fn Model.retention(self, row: Route) -> List<Text> {
+  var starters = List<(Text, Date)>()
+  for state in @company.states {
+    if not @question.from <= state.date <= @question.to { continue }
+    for name, worker in state.workers {
+      if worker.started == state.date and @holds(row, worker.route) {
+        starters.push((name, state.date))
+      }
+    }
+  }
+
+  early = starters.count(((name, start)) => {
+    not @is_still_here(name, start, min(milestones(start)[3], @question.today))
+  })
+
+  var cells: List<Text> = ["{starters.size}", "{early}"]
+  for at in 0..4 {
+    due = starters.filter(((_, start)) => milestones(start)[at] <= @question.today)
+    stayed = due.count(((name, start)) => @is_still_here(name, start, milestones(start)[at]))
+    if due.is_empty() {
+      cells.push("-")
+    } else {
+      cells.push("{stayed}/{due.size} {(F64(100 * stayed) / F64(due.size)).round()}%")
+    }
+  }
+
+  cells
+}
+
+fn Model.is_still_here(self, name: Str, start: Date, date: Date) -> Bool {
+  state_on(@company, date).workers.get(name)?.started == start
+}
+
+fn milestones(start: Date) -> List<Date> {
+  [later(start, 30), later(start, 90)]
+    + [6, 12].map(count => start.plus_months(count) else panic("it's near 2024"))
+}
+
+// Reads a printed report back. The simulated units have names of one word.
+pub fn printed_tables(report: Str) -> Tables {
+  sections = report.split_text("\n\n")
+  Tables { headcount: read_table(sections[1]), retention: read_table(sections[3]) }
+}
+
+fn read_table(text: Str) -> Map<Route, Text> {
+  var rows = Map<Route, Text>(), route = Route()
+  for line in text.lines()[2..] {
+    route.truncate(line.skip(0, " ") / 2)
+    route.push(line.words().first() else panic("a row has a caption"))
+    (_, cells) = line.trim().cut_text("  ")
+    expect not rows.has(route)
+    rows[route] = (cells else panic("a row has figures")).words().list().join(" ")
+  }
+
+  rows
+}
