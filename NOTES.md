@@ -11,7 +11,8 @@ SPEC.md is a short brief. These were decided without the owner.
   table. In the headcount table, the departure belongs to the unit where they last worked.
 - **Is a rehire a new hire?** Yes: their first year starts again. A conversion, such as from intern
   to permanent, doesn't restart it.
-- **Is a weekend between two jobs a departure?** Yes. Any day that no record covers is one.
+- **Is a weekend between two jobs a departure?** Yes, as is any day that no record covers, unless
+  `--max-gap` allows it.
 
 ## Rules that must always hold
 1. On every row, opening headcount plus arrivals minus departures equals closing headcount.

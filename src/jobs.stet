@@ -14,8 +14,9 @@ pub fn Spell.first(self) -> read Job { @jobs[0] }
 // Returns the last day worked, if there is one.
 pub fn Spell.end(self) -> Day? { @jobs[@jobs.size - 1].end }
 
-// Returns the spells in order of employee, and then of date.
-pub fn read_spells(text: Str) -> List<Spell> {
+// Returns the spells in order of employee, and then of date. A job lasts through a gap of up to
+// `max_gap` days before the next one.
+pub fn read_spells(text: Str, max_gap: Size = 0) -> List<Spell> {
   var jobs = input.read_rows(text, ["employee", "unit", "type", "start", "end"], parse_job)
   jobs.sort_by(job => (job.employee[..], job.start))
 
@@ -26,7 +27,7 @@ pub fn read_spells(text: Str) -> List<Spell> {
       continue
     }
 
-    match sequel(jobs[at - 1], job.start) {
+    match sequel(jobs[at - 1], job.start, max_gap) {
       :continues => spells[spells.size - 1].jobs.push(job)
       :returns => spells.push(Spell { is_rehire: true, jobs: [job] })
       :overlaps => problems.push(Problem {
@@ -57,8 +58,9 @@ fn parse_job(row: Row) -> Job {
 // How a job follows the same person's previous one.
 type Sequel = overlaps | continues | returns
 
-fn sequel(previous: Job, start: Day) -> Sequel {
+fn sequel(previous: Job, start: Day, max_gap: Size) -> Sequel {
   if start == previous.start { return :overlaps }
   end = previous.end else return :continues
-  if start <= end { :overlaps } else if start == end + 1 { :continues } else { :returns }
+  gap = start - end - 1
+  if gap < 0 { :overlaps } else if gap <= max_gap { :continues } else { :returns }
 }

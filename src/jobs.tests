@@ -1,8 +1,8 @@
 import ./samples { jobs_header, problems }
 
 // Describes each spell as its employee, its kind and the lines of its jobs.
-fn spells_of(rows: Str) -> List<Text> {
-  read_spells("{jobs_header}{rows}").map(spell => {
+fn spells_of(rows: Str, max_gap: Size = 0) -> List<Text> {
+  read_spells("{jobs_header}{rows}", max_gap).map(spell => {
     kind = if spell.is_rehire { "rehire" } else { "hire" }
     "{spell.first().employee} {kind} {spell.jobs.map(job => job.line)}"
   })
@@ -24,6 +24,12 @@ test "a job with no end lasts until the next one" {
 test "a day away makes the next job a rehire" {
   expect spells_of("ann,A,staff,2025-01-01,2025-01-31\nann,A,staff,2025-02-02,")
     == ["ann hire [2]", "ann rehire [3]"]
+}
+
+test "a gap that's short enough can be bridged" {
+  weekend = "ann,A,staff,2025-01-01,2025-01-31\nann,B,staff,2025-02-03,"
+  expect spells_of(weekend, max_gap: 2) == ["ann hire [2, 3]"]
+  expect spells_of(weekend, max_gap: 1) == ["ann hire [2]", "ann rehire [3]"]
 }
 
 test "records may come in any order" {

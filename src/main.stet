@@ -18,10 +18,11 @@ import ./views
 data Options {
   jobs_file: cli.File,  // CSV with the columns employee, unit, type, start, end
   chart_file: cli.File,  // CSV with the columns date, change, unit, name, parent, into
-  chart: WhichChart = :today,  // the chart to report under: today's, or the one of the time
+  chart: WhichChart = :today,  // the chart to report under
   from: time.Date?,  // the period's first day (default: January 1 of the year before --to)
   to: time.Date?,  // the period's last day (default: today)
   as_of: time.Date?,  // take this date to be today
+  max_gap: Size = 0,  // count up to this many days between two jobs as employed
   changes: Bool,  // list every change in the period, in place of the report
 }
 
@@ -31,7 +32,8 @@ Options is cli.Cli {
   chart as "--chart",
   from as "--from DATE",
   to as "--to DATE",
-  as_of as "--as-of DATE"
+  as_of as "--as-of DATE",
+  max_gap as "--max-gap DAYS"
 }
 
 type WhichChart = today | then
@@ -67,8 +69,8 @@ fn run(options: Options) {
 
   all_edits = blaming(options.chart_file, () => edits.read_edits(chart_text))
   org = blaming(options.chart_file, () => chart.build(all_edits, as_of))
-  staff =
-    blaming(options.jobs_file, () => classify.employments(jobs.read_spells(jobs_text), org, as_of))
+  spells = blaming(options.jobs_file, () => jobs.read_spells(jobs_text, options.max_gap))
+  staff = blaming(options.jobs_file, () => classify.employments(spells, org, as_of))
 
   output = if options.changes {
     changes.as_text(org, all_edits, staff, period)

@@ -52,6 +52,19 @@ test "every change in the period is listed with its kind" with scenarios {
   })
 }
 
+test "--max-gap keeps a weekend between two jobs from being a departure" with scenarios {
+  rows = "ann,ENG,staff,2024-01-01,2025-01-31\nann,OPS,staff,2025-02-03,"
+  expected = """
+    Date        Employee  Change    Detail
+    2025-02-03  ann       transfer  from ENG to OPS
+    """
+  with_example(() => {
+    write_file("jobs.csv", "{jobs_header}{rows}")
+    expect run_command("{example} --changes --from 2025-01-01 --to 2025-03-01 --max-gap 2")
+      == prints(expected)
+  })
+}
+
 test "without --as-of, today comes from the clock" with scenarios {
   with_example(() => {
     today = time.date(Clock.now())
