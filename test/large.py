@@ -1,0 +1,66 @@
+#!/usr/bin/env python3
+"""Runs the built program on a large employer, and checks every row that it prints."""
+import datetime
+import os
+import random
+import subprocess
+
+PEOPLE = int(os.environ.get("PEOPLE", 200_000))
+DIVISIONS, TEAMS = 50, 5_000
+FIRST, FROM, TODAY = 0, 1_000, 3_650  # Days since 2015-01-01.
+
+
+def date(day):
+    return datetime.date(2015, 1, 1) + datetime.timedelta(day)
+
+
+def write_chart(rng):
+    """Moves a team on every day of ten years, and every hundredth day a whole division."""
+    rows = ["date,change,unit,name,parent,into"]
+    rows += [f"{date(FIRST)},open,D{n},Division{n},," for n in range(DIVISIONS)]
+    rows += [f"{date(FIRST)},open,T{n},Team{n},D{n % DIVISIONS}," for n in range(TEAMS)]
+    for day in range(FIRST + 1, TODAY):
+        rows.append(f"{date(day)},move,T{rng.randrange(TEAMS)},,D{rng.randrange(DIVISIONS)},")
+        if day % 100 == 0:
+            rows.append(f"{date(day)},move,D{rng.randrange(5, DIVISIONS)},,D{rng.randrange(5)},")
+    with open("chart.csv", "w") as file:
+        file.write("\n".join(rows))
+
+
+def write_jobs(rng):
+    """Returns each person's first and last day."""
+    spans = []
+    with open("jobs.csv", "w") as file:
+        file.write("employee,unit,type,start,end\n")
+        for person in range(PEOPLE):
+            first = day = rng.randrange(TODAY)
+            for _ in range(rng.randint(1, 5)):
+                end = day + rng.randrange(700)
+                file.write(f"E{person},T{rng.randrange(TEAMS)},staff,{date(day)},{date(end)}\n")
+                day = end + 1
+            spans.append((first, day - 1))
+    return spans
+
+
+def headcount_rows(chart):
+    command = [os.environ["PROGRAM"], "jobs.csv", "chart.csv", "--chart", chart]
+    command += ["--from", str(date(FROM)), "--as-of", str(date(TODAY))]
+    report = subprocess.run(command, check=True, stdout=subprocess.PIPE, text=True).stdout
+    lines = report.split("\n\n")[1].splitlines()[2:]
+    return [[int(cell.replace(",", "")) for cell in line.split()[-11:]] for line in lines]
+
+
+rng = random.Random(1)
+write_chart(rng)
+spans = write_jobs(rng)
+opening = sum(first < FROM <= last + 1 for first, last in spans)
+hires = sum(first >= FROM for first, _ in spans)
+departures = sum(FROM <= last + 1 <= TODAY for _, last in spans)
+closing = sum(last >= TODAY for _, last in spans)
+
+for chart in ["today", "then"]:
+    rows = headcount_rows(chart)
+    assert len(rows) > TEAMS
+    assert rows[0][:9] == [opening, hires, 0, 0, 0, departures, 0, 0, closing], rows[0]
+    for row in rows:
+        assert sum(row[:5]) - sum(row[5:8]) == row[8], row
