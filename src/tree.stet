@@ -12,6 +12,25 @@ pub fn Tree.new() -> Tree { Tree {} }
 
 pub fn Tree.size(self) -> Size { @parents.size }
 
+// Says whether `inner` is `row`, or a row somewhere below it.
+pub spec fn Tree.holds(self, row: Int, inner: Int) -> Bool {
+  decreases max(inner + 1, 0)
+  claim if result { root <= row <= inner }
+  claim if row == root and root <= inner < @size() { result }
+
+  if not root <= inner < @size() { return false }
+  inner == row or @holds(row, @parents[inner])
+}
+
+// Says whether going between two rows takes a person into `row` from outside it.
+pub spec fn Tree.enters(self, row: Int, from: Int, to: Int) -> Bool {
+  @holds(row, to) and not @holds(row, from)
+}
+
+pub spec fn one_if(condition: Bool) -> Int {
+  if condition { 1 } else { 0 }
+}
+
 // Returns the new row.
 pub fn Tree.add_row(edit self, parent: Int) -> Int {
   require root <= parent < @size()
@@ -23,9 +42,18 @@ pub fn Tree.add_row(edit self, parent: Int) -> Int {
 // Returns the lowest row that holds both.
 pub fn Tree.common_row(self, first: Int, second: Int) -> Int {
   require root <= first < @size(), root <= second < @size()
+  claim root <= result < @size()
+  claim every row: Int {
+    @holds(row, result) == (@holds(row, first) and @holds(row, second))
+  }
 
   var a = first, b = second
   while a != b {
+    invariant root <= a < @size() and root <= b < @size()
+    invariant every row: Int {
+      (@holds(row, a) and @holds(row, b)) == (@holds(row, first) and @holds(row, second))
+    }
+
     if a > b { a = @parents[a] } else { b = @parents[b] }
   }
 
@@ -35,7 +63,11 @@ pub fn Tree.common_row(self, first: Int, second: Int) -> Int {
 // A number for each row.
 pub type Tally { counts: Map<Int, Int> = Map() }
 
-pub fn Tally.new() -> Tally { Tally {} }
+pub fn Tally.new() -> Tally {
+  claim every row: Int { result.at(row) == 0 }
+
+  Tally {}
+}
 
 pub fn Tally.at(self, row: Int) -> Int { @counts.get(row) else 0 }
 
@@ -43,21 +75,36 @@ pub fn Tally.at(self, row: Int) -> Int { @counts.get(row) else 0 }
 // rows that the person leaves.
 pub fn Tally.count_entry(edit self, tree: Tree, from: Int, to: Int) {
   require outside <= from < tree.size(), outside <= to < tree.size()
+  claim every row: Int {
+    @at(row) == (old self).at(row) + one_if(tree.enters(row, from, to))
+  }
 
   // Parents come before their children, so the later of two rows can't hold the other.
   var origin = from, destination = to
   while origin != destination {
+    invariant outside <= origin < tree.size() and outside <= destination < tree.size()
+    invariant every row: Int {
+      @at(row) + one_if(tree.enters(row, origin, destination))
+        == (old self).at(row) + one_if(tree.enters(row, from, to))
+    }
+
     if origin > destination {
       origin = tree.parents[origin]
     } else {
-      @counts.increment(destination)
+      @counts.get_or_insert(destination, 0) += 1
       destination = tree.parents[destination]
     }
   }
 }
 
 // Adds one for a row and for each row above it.
-pub fn Tally.count_in(edit self, tree: Tree, row: Int) { @count_entry(tree, outside, row) }
+pub fn Tally.count_in(edit self, tree: Tree, inner: Int) {
+  claim every row: Int {
+    @at(row) == (old self).at(row) + one_if(tree.holds(row, inner))
+  }
+
+  @count_entry(tree, outside, inner)
+}
 
 // Lists each row, with its depth, ahead of the rows below it. Siblings are in order of `key`.
 pub fn Tree.in_reading_order(self, key: fn(Int) -> Text) -> List<(Int, Int)> {
