@@ -1,81 +1,128 @@
 // Counts each row's people at both ends of a period, and every way in and out between them.
 import ./days { Period }
-import ./employment { Employment, Move }
-import ./tree { Tally, outside }
+import ./employment { Cause, Employment }
+import ./tree { Tally }
 import ./views { View }
 
-// The people who crossed a row's boundary for one cause.
-pub data Crossings { arrived: Tally = Tally.new(), left: Tally = Tally.new() }
-
 pub data Headcount {
-  opening: Tally = Tally.new(),  // Those employed on the day before the period.
-  hires: Tally = Tally.new(),
-  rehires: Tally = Tally.new(),
-  transfers: Crossings = Crossings {},
-  reorganizations: Crossings = Crossings {},
-  departures: Tally = Tally.new(),
-  closing: Tally = Tally.new(),  // Those employed on its last day.
+  opening: Tally,  // Those employed on the day before the period.
+  hires: Tally,
+  rehires: Tally,
+  transfers_in: Tally,
+  reorganized_in: Tally,
+  departures: Tally,
+  transfers_out: Tally,
+  reorganized_out: Tally,
+  closing: Tally,  // Those employed on its last day.
 
   // These two don't change a row's headcount.
-  transfers_within: Tally = Tally.new(),
-  conversions: Tally = Tally.new(),
+  transfers_within: Tally,
+  conversions: Tally,
 }
 
 pub fn count(staff: [Employment], view: View, period: Period) -> Headcount {
-  var headcount = Headcount {}
-  for person in staff { headcount.add_person(person, view, period) }
-  headcount
-}
-
-fn Headcount.add_person(edit self, person: Employment, view: View, period: Period) {
-  @opening.count_in(view.tree, row_on(person, view, period.from - 1))
-  @closing.count_in(view.tree, row_on(person, view, period.to))
-
-  if period.has(person.start) {
-    edit starts = if person.is_rehire { @rehires } else { @hires }
-    starts.count_in(view.tree, view.row_of(person.hired_into))
+  Headcount {
+    opening: count_present(staff, view, period.from - 1),
+    hires: count_starts(staff, view, period, is_rehire: false),
+    rehires: count_starts(staff, view, period, is_rehire: true),
+    transfers_in: count_moves(staff, view, period, :transfer, :inward),
+    reorganized_in: count_moves(staff, view, period, :reorganization, :inward),
+    departures: count_departures(staff, view, period),
+    transfers_out: count_moves(staff, view, period, :transfer, :outward),
+    reorganized_out: count_moves(staff, view, period, :reorganization, :outward),
+    closing: count_present(staff, view, period.to),
+    transfers_within: count_transfers_within(staff, view, period),
+    conversions: count_conversions(staff, view, period),
   }
-
-  for at, move in person.moves {
-    if period.has(move.day) { @add_move(view, view.row_of(person.place_after(at)), move) }
-  }
-
-  if person.departure is some(day) and period.has(day) {
-    @departures.count_in(view.tree, view.row_of(person.last_place()))
-  }
-
-  for conversion in person.conversions {
-    if period.has(conversion.day) {
-      @conversions.count_in(view.tree, row_on(person, view, conversion.day))
-    }
-  }
-}
-
-fn Headcount.add_move(edit self, view: View, from: Int, move: Move) {
-  to = view.row_of(move.to)
-  match move.cause {
-    :reorganization => @reorganizations.add(view.tree, from, to)
-    :transfer => {
-      @transfers.add(view.tree, from, to)
-      @transfers_within.count_in(view.tree, view.tree.common_row(from, to))
-    }
-  }
-}
-
-fn Crossings.add(edit self, rows: tree.Tree, from: Int, to: Int) {
-  @arrived.count_entry(rows, from, to)
-  @left.count_entry(rows, to, from)
-}
-
-fn row_on(person: Employment, view: View, day: Int) -> Int {
-  if person.is_employed_on(day) { view.row_of(person.place_on(day)) } else { outside }
 }
 
 // Says whether a row had anyone in it during the period, or on the day before.
 pub fn Headcount.has_anyone(self, row: Int) -> Bool {
-  ways_in = @hires.at(row)
-    + @rehires.at(row)
-    + @transfers.arrived.at(row)
-    + @reorganizations.arrived.at(row)
-  @opening.at(row) + ways_in > 0
+  @opening.at(row)
+      + @hires.at(row)
+      + @rehires.at(row)
+      + @transfers_in.at(row)
+      + @reorganized_in.at(row)
+    > 0
+}
+
+fn count_present(staff: [Employment], view: View, day: Int) -> Tally {
+  var tally = Tally.new()
+  for person in staff {
+    if person.is_employed_on(day) { tally.count_in(view.tree, view.row_of(person.place_on(day))) }
+  }
+
+  tally
+}
+
+fn count_starts(staff: [Employment], view: View, period: Period, is_rehire: Bool) -> Tally {
+  var tally = Tally.new()
+  for person in staff {
+    if person.is_rehire == is_rehire and period.has(person.start) {
+      tally.count_in(view.tree, view.row_of(person.hired_into))
+    }
+  }
+
+  tally
+}
+
+fn count_departures(staff: [Employment], view: View, period: Period) -> Tally {
+  var tally = Tally.new()
+  for person in staff {
+    if person.departure is some(day) and period.has(day) {
+      tally.count_in(view.tree, view.row_of(person.last_place()))
+    }
+  }
+
+  tally
+}
+
+type Direction = inward | outward
+
+fn count_moves(
+  staff: [Employment],
+  view: View,
+  period: Period,
+  cause: Cause,
+  direction: Direction,
+) -> Tally {
+  var tally = Tally.new()
+  for person in staff {
+    for at, move in person.moves {
+      if move.cause != cause or not period.has(move.day) { continue }
+      from = view.row_of(person.place_after(at))
+      to = view.row_of(move.to)
+      match direction {
+        :inward => tally.count_entry(view.tree, from, to)
+        :outward => tally.count_entry(view.tree, to, from)
+      }
+    }
+  }
+
+  tally
+}
+
+fn count_transfers_within(staff: [Employment], view: View, period: Period) -> Tally {
+  var tally = Tally.new()
+  for person in staff {
+    for at, move in person.moves {
+      if move.cause != :transfer or not period.has(move.day) { continue }
+      from = view.row_of(person.place_after(at))
+      tally.count_in(view.tree, view.tree.common_row(from, view.row_of(move.to)))
+    }
+  }
+
+  tally
+}
+
+fn count_conversions(staff: [Employment], view: View, period: Period) -> Tally {
+  var tally = Tally.new()
+  for person in staff {
+    for conversion in person.conversions {
+      if not period.has(conversion.day) { continue }
+      tally.count_in(view.tree, view.row_of(person.place_on(conversion.day)))
+    }
+  }
+
+  tally
 }

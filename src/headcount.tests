@@ -9,11 +9,11 @@ fn rows_of(chart_rows: Str, job_rows: Str) -> List<Text> {
     ("opening", headcount.opening),
     ("hires", headcount.hires),
     ("rehires", headcount.rehires),
-    ("transfers in", headcount.transfers.arrived),
-    ("reorganized in", headcount.reorganizations.arrived),
+    ("transfers in", headcount.transfers_in),
+    ("reorganized in", headcount.reorganized_in),
     ("departures", headcount.departures),
-    ("transfers out", headcount.transfers.left),
-    ("reorganized out", headcount.reorganizations.left),
+    ("transfers out", headcount.transfers_out),
+    ("reorganized out", headcount.reorganized_out),
     ("closing", headcount.closing),
     ("within", headcount.transfers_within),
     ("conversions", headcount.conversions),

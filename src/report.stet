@@ -43,11 +43,11 @@ fn figure(movements: Headcount, column: Column, row: Int) -> Int {
     :opening => movements.opening.at(row)
     :hires => movements.hires.at(row)
     :rehires => movements.rehires.at(row)
-    :transfers_in => movements.transfers.arrived.at(row)
-    :reorganized_in => movements.reorganizations.arrived.at(row)
+    :transfers_in => movements.transfers_in.at(row)
+    :reorganized_in => movements.reorganized_in.at(row)
     :departures => movements.departures.at(row)
-    :transfers_out => movements.transfers.left.at(row)
-    :reorganized_out => movements.reorganizations.left.at(row)
+    :transfers_out => movements.transfers_out.at(row)
+    :reorganized_out => movements.reorganized_out.at(row)
     :closing => movements.closing.at(row)
     :transfers_within => movements.transfers_within.at(row)
     :conversions => movements.conversions.at(row)
