@@ -41,8 +41,25 @@ pub fn Employment.place_after(self, move_count: Size) -> PlaceId {
   if move_count == 0 { @hired_into } else { @moves[move_count - 1].to }
 }
 
+// Where the latest move that's dated by `day` led, among the first `move_count`.
+pub spec fn Employment.place_among(self, move_count: Int, day: Int) -> PlaceId {
+  decreases max(move_count, 0)
+
+  if not 0 < move_count <= @moves.size { return @hired_into }
+  move = @moves[move_count - 1]
+  if move.day <= day { move.to } else { @place_among(move_count - 1, day) }
+}
+
 pub fn Employment.place_on(self, day: Int) -> PlaceId {
-  @place_after(@moves.partition_point(move => move.day <= day))
+  claim result == @place_among(@moves.size, day)
+
+  for at, move in reverse @moves {
+    invariant @place_among(at, day) == @place_among(@moves.size, day)
+
+    if move.day <= day { return move.to }
+  }
+
+  @hired_into
 }
 
 pub fn Employment.last_place(self) -> PlaceId { @place_after(@moves.size) }

@@ -1,7 +1,9 @@
 // Counts each row's people at both ends of a period, and every way in and out between them.
+part balance
+
 import ./days { Period }
 import ./employment { Cause, Employment }
-import ./tree { Tally }
+import ./tree { Tally, one_if, root }
 import ./views { View }
 
 pub data Headcount {
@@ -21,6 +23,21 @@ pub data Headcount {
 }
 
 pub fn count(staff: [Employment], view: View, period: Period) -> Headcount {
+  // Opening headcount plus arrivals minus departures equals closing headcount, on every row.
+  claim every row: Int {
+    result.opening.at(row)
+        + result.hires.at(row)
+        + result.rehires.at(row)
+        + result.transfers_in.at(row)
+        + result.reorganized_in.at(row)
+        - result.departures.at(row)
+        - result.transfers_out.at(row)
+        - result.reorganized_out.at(row)
+      == result.closing.at(row)
+  } by {
+    staff_balance(staff, view, period, row)
+  }
+
   Headcount {
     opening: count_present(staff, view, period.from - 1),
     hires: count_starts(staff, view, period, is_rehire: false),
@@ -47,6 +64,10 @@ pub fn Headcount.has_anyone(self, row: Int) -> Bool {
 }
 
 fn count_present(staff: [Employment], view: View, day: Int) -> Tally {
+  claim every row: Int {
+    result.at(row) == staff.count(person => is_in(person, view, row, day))
+  }
+
   var tally = Tally.new()
   for person in staff {
     if person.is_employed_on(day) { tally.count_in(view.tree, view.row_of(person.place_on(day))) }
@@ -56,6 +77,12 @@ fn count_present(staff: [Employment], view: View, day: Int) -> Tally {
 }
 
 fn count_starts(staff: [Employment], view: View, period: Period, is_rehire: Bool) -> Tally {
+  claim every row: Int {
+    result.at(row) == staff.count(
+      person => person.is_rehire == is_rehire and starts_in(person, view, period, row)
+    )
+  }
+
   var tally = Tally.new()
   for person in staff {
     if person.is_rehire == is_rehire and period.has(person.start) {
@@ -67,6 +94,10 @@ fn count_starts(staff: [Employment], view: View, period: Period, is_rehire: Bool
 }
 
 fn count_departures(staff: [Employment], view: View, period: Period) -> Tally {
+  claim every row: Int {
+    result.at(row) == staff.count(person => departs_from(person, view, period, row))
+  }
+
   var tally = Tally.new()
   for person in staff {
     if person.departure is some(day) and period.has(day) {
@@ -86,9 +117,23 @@ fn count_moves(
   cause: Cause,
   direction: Direction,
 ) -> Tally {
+  claim every row: Int {
+    result.at(row) == all_crossings(staff, view, period, row, cause, direction)
+  }
+
   var tally = Tally.new()
-  for person in staff {
+  for done, person in staff {
+    invariant every row: Int {
+      tally.at(row) == all_crossings(staff[..done], view, period, row, cause, direction)
+    }
+
     for at, move in person.moves {
+      invariant every row: Int {
+        tally.at(row)
+          == all_crossings(staff[..done], view, period, row, cause, direction)
+            + crossings(person, view, period, row, cause, direction, at)
+      }
+
       if move.cause != cause or not period.has(move.day) { continue }
       from = view.row_of(person.place_after(at))
       to = view.row_of(move.to)

@@ -1,7 +1,7 @@
 // Decides which rows a report has, and which row each place in the chart is counted in.
 import ./chart { Chart, PlaceId, Unit, UnitId }
 import ./days { Day, Period }
-import ./tree { Tree }
+import ./tree { Tree, root }
 
 pub data Label { code: Text, name: Text, notes: List<Text> = [] }
 
@@ -9,10 +9,23 @@ pub type View {
   pub readonly title: Text,
   pub readonly tree: Tree,
   pub readonly labels: List<Label>,
-  rows: List<Int>,
+  rows: List<Int>,  // The row for each place.
+} where every row in rows { root <= row < tree.size() }
+
+spec fn View.row_for(self, place: PlaceId) -> Int { @rows.get(Int(place)) else root }
+
+// Says whether someone in this place is counted in this row.
+pub spec fn View.holds(self, row: Int, place: PlaceId) -> Bool {
+  claim if row == root { result }
+
+  @tree.holds(row, @row_for(place))
 }
 
-pub fn View.row_of(self, place: PlaceId) -> Int { @rows[Int(place)] }
+pub fn View.row_of(self, place: PlaceId) -> Int {
+  claim every row: Int { @tree.holds(row, result) == @holds(row, place) }
+
+  @rows[Int(place)]
+}
 
 fn whole_organization() -> Label { Label { code: "", name: "Whole organization" } }
 
@@ -21,7 +34,7 @@ fn whole_organization() -> Label { Label { code: "", name: "Whole organization" 
 pub fn chart_of_the_time(org: Chart, period: Period) -> View {
   var rows_tree = Tree.new(), rows = List<Int>()
   for place in org.places {
-    parent = if place.parent is some(above) { rows[Int(above)] } else { tree.root }
+    parent = if place.parent is some(above) { rows[Int(above)] } else { root }
     rows.push(rows_tree.add_row(parent))
   }
 
@@ -66,7 +79,7 @@ pub fn todays_chart(org: Chart, today: Day) -> View {
     }
 
     var parent = successors.first()
-      else if unit.parent is some(above) { unit_rows[above] } else { tree.root }
+      else if unit.parent is some(above) { unit_rows[above] } else { root }
     for row in successors { parent = rows_tree.common_row(parent, row) }
     unit_rows[id] = rows_tree.add_row(parent)
     labels.push(todays_label(unit, today))
