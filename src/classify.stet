@@ -8,8 +8,13 @@ import ./jobs { Job, Spell }
 
 // Leaves out whatever comes after `as_of`. It reports the first mistake of every spell.
 pub fn employments(spells: [Spell], org: Chart, as_of: Day) -> List<Employment> {
+  // Whatever the chart does, the hires and departures are exactly those in the job records.
+  claim if succeeds { has_same_dates(result, spells, as_of) }
+
   var classified = List<Employment>(), problems = List<Problem>()
-  for spell in spells {
+  for at, spell in spells {
+    invariant if problems.is_empty() { has_same_dates(classified, spells[..at], as_of) }
+
     if spell.first().start > as_of { continue }
     each = follow(spell, org, as_of) catch problem {
       problems.push(problem)
@@ -23,11 +28,28 @@ pub fn employments(spells: [Spell], org: Chart, as_of: Day) -> List<Employment> 
   classified
 }
 
+spec fn has_same_dates(staff: [Employment], spells: [Spell], as_of: Day) -> Bool {
+  begun = spells.filter(spell => spell.first().start <= as_of)
+  staff.map(person => (person.is_rehire, person.start, person.departure))
+    == begun.map(spell => (spell.is_rehire, spell.first().start, departure_by(spell, as_of)))
+}
+
+// Returns the day after the last one worked, if that day has come.
+fn departure_by(spell: Spell, as_of: Day) -> Day? {
+  if spell.end() is some(end) and end < as_of { end + 1 } else { none }
+}
+
 fn follow(spell: Spell, org: Chart, as_of: Day) -> Employment {
+  claim if succeeds {
+    result.is_rehire == spell.is_rehire
+      and result.start == spell.first().start
+      and result.departure == departure_by(spell, as_of)
+  }
+
   first = spell.first()
   unit = org.open_unit(first.unit, first.start, first.line)
   hired_into = org.units[unit].place_on(first.start)
-  departure: Day? = if spell.end() is some(end) and end < as_of { end + 1 } else { none }
+  departure = departure_by(spell, as_of)
 
   var trail = Trail { day: first.start, place: hired_into }, conversions = List<Conversion>()
   var current = first

@@ -38,6 +38,26 @@ pub fn count(staff: [Employment], view: View, period: Period) -> Headcount {
     staff_balance(staff, view, period, row)
   }
 
+  // The totals depend on nothing but who was employed when, so no chart can change them.
+  claim result.opening.at(root) == staff.count(person => person.is_employed_on(period.from - 1))
+  claim result.closing.at(root) == staff.count(person => person.is_employed_on(period.to))
+  claim result.hires.at(root)
+    == staff.count(person => not person.is_rehire and period.has(person.start))
+  claim result.rehires.at(root)
+    == staff.count(person => person.is_rehire and period.has(person.start))
+  claim result.departures.at(root)
+    == staff.count(person => person.departure is some(day) and period.has(day))
+
+  // Moves that stay inside a row, however many, are never arrivals or departures for it.
+  claim every row: Int {
+    if staff.all(person => stays_within(person, view, row)) {
+      result.transfers_in.at(row) == 0
+        and result.transfers_out.at(row) == 0
+        and result.reorganized_in.at(row) == 0
+        and result.reorganized_out.at(row) == 0
+    }
+  }
+
   Headcount {
     opening: count_present(staff, view, period.from - 1),
     hires: count_starts(staff, view, period, is_rehire: false),
