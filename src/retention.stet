@@ -14,6 +14,8 @@ pub table Milestone | title: Str {
 
 // Returns the day on which someone has to be employed still. It's none beyond the calendar's end.
 fn Milestone.day(self, start: Day) -> Day? {
+  claim if result is some(day) { day >= start + 30 }
+
   match self {
     :days_30 => Day.of(start + 30)
     :days_90 => Day.of(start + 90)
@@ -34,6 +36,18 @@ fn standing(person: Employment, milestone: Milestone, today: Day) -> Standing {
 // Of the starters who have had time to reach a milestone, how many did.
 pub data Outcome { eligible: Tally = Tally.new(), retained: Tally = Tally.new() }
 
+spec fn is_starter(person: Employment, view: View, period: Period, row: Int) -> Bool {
+  period.from <= person.start <= period.to and view.holds(row, person.hired_into)
+}
+
+spec fn has_had_time(person: Employment, milestone: Milestone, today: Day) -> Bool {
+  milestone.day(person.start) is some(day) and day <= today
+}
+
+spec fn stayed_for(person: Employment, milestone: Milestone) -> Bool {
+  milestone.day(person.start) is some(day) and person.is_employed_on(day)
+}
+
 pub fn at_milestone(
   staff: [Employment],
   view: View,
@@ -41,6 +55,27 @@ pub fn at_milestone(
   milestone: Milestone,
   today: Day,
 ) -> Outcome {
+  // Who is eligible depends on when they started, and not on whether they have left.
+  claim every row: Int {
+    result.eligible.at(row) == staff.count(
+      person => is_starter(person, view, period, row) and has_had_time(person, milestone, today)
+    )
+  }
+
+  claim every row: Int {
+    result.retained.at(row) == staff.count(
+      person => is_starter(person, view, period, row)
+        and has_had_time(person, milestone, today)
+        and stayed_for(person, milestone)
+    )
+  }
+
+  // No rate is above 100%, and nobody is judged in their first 30 days.
+  claim every row: Int { result.retained.at(row) <= result.eligible.at(row) }
+  claim if today < period.from + 30 {
+    every row: Int { result.eligible.at(row) == 0 }
+  }
+
   var outcome = Outcome {}
   for person in staff {
     if not period.has(person.start) { continue }
@@ -74,6 +109,7 @@ fn left_early(person: Employment) -> Bool {
 // Rounds to the nearest, except that 100 always means everyone and 0 always means nobody.
 pub fn percent(retained: Int, eligible: Int) -> Int {
   require 0 <= retained <= eligible, eligible > 0
+  claim (result == 100) == (retained == eligible) and (result == 0) == (retained == 0)
 
   nearest = (200 * retained + eligible) / (2 * eligible)
   if 0 < retained < eligible { nearest.clamp(1, 99) } else { nearest }
