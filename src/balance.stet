@@ -94,8 +94,10 @@ proof fn person_balances(person: Employment, view: View, period: Period, row: In
     == one_if(is_in(person, view, row, period.to))
 
   moves_balance(person, view, period, row, person.moves.size)
+
+  // A start or a departure accounts for each end of the period at which the person isn't employed.
   place_outside_employment(person, period.from - 1, person.moves.size)
-  place_outside_employment(person, period.to, person.moves.size)
+  place_outside_employment(person, period.to, person.moves.size)  // The same, for the other end.
 }
 
 proof fn staff_balance(staff: [Employment], view: View, period: Period, row: Int) {

@@ -53,9 +53,7 @@ pub spec fn Employment.place_among(self, move_count: Int, day: Int) -> PlaceId {
 pub fn Employment.place_on(self, day: Int) -> PlaceId {
   claim result == @place_among(@moves.size, day)
 
-  for at, move in reverse @moves {
-    invariant @place_among(at, day) == @place_among(@moves.size, day)
-
+  for move in reverse @moves {
     if move.day <= day { return move.to }
   }
 

@@ -49,7 +49,6 @@ pub fn Tree.common_row(self, first: Int, second: Int) -> Int {
 
   var a = first, b = second
   while a != b {
-    invariant root <= a < @size() and root <= b < @size()
     invariant every row: Int {
       (@holds(row, a) and @holds(row, b)) == (@holds(row, first) and @holds(row, second))
     }
@@ -82,7 +81,6 @@ pub fn Tally.count_entry(edit self, tree: Tree, from: Int, to: Int) {
   // Parents come before their children, so the later of two rows can't hold the other.
   var origin = from, destination = to
   while origin != destination {
-    invariant outside <= origin < tree.size() and outside <= destination < tree.size()
     invariant every row: Int {
       @at(row) + one_if(tree.enters(row, origin, destination))
         == (old self).at(row) + one_if(tree.enters(row, from, to))
