@@ -107,10 +107,12 @@ fn share(outcome: Outcome, row: Int) -> Text {
   "{retained.with_commas()}/{eligible.with_commas()} {percent.pad_start(4)}"
 }
 
+// The code tells apart units that share a name, and is how the list of changes refers to them.
 fn Report.caption(self, row: Int, depth: Int) -> Text {
   label = @view.labels[row]
+  code = if row == tree.root { "" } else { " [{label.code}]" }
   notes = if label.notes.is_empty() { "" } else { " ({label.notes.join(", ")})" }
-  "{"  ".repeat(depth)}{label.name}{notes}"
+  "{"  ".repeat(depth)}{label.name}{code}{notes}"
 }
 
 fn line(caption: Str, cells: [Text]) -> List<Text> {

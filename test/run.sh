@@ -21,7 +21,7 @@ expect_text() {
 printf 'date,change,unit,name,parent,into\n2020-01-01,open,A,Alpha,,\n' > chart.csv
 printf 'employee,unit,type,start,end\nann,A,staff,2020-02-03,\n' > jobs.csv
 expect_exit 0 "$PROGRAM" jobs.csv chart.csv --from 2020-01-01
-expect_text out '  Alpha  '
+expect_text out '  Alpha [A]  '
 
 expect_exit 1 "$PROGRAM" chart.csv jobs.csv
 expect_text err 'jobs.csv:1: the header has no column for date'
