@@ -23,3 +23,25 @@ SPEC.md is a short brief. These were decided without the owner.
 5. Choosing the other chart never changes the totals for the whole organization.
 6. Records that contradict each other, or the chart, are refused with their line. Nobody is dropped,
    counted twice or placed by a guess.
+
+## Other rules
+- Employee ids and unit codes are compared exactly, apart from spaces around them. Job types ignore case.
+- A person has one job at a time, so overlapping or repeated records are refused.
+- A job can only start in a unit that's open that day, even if the unit has just been merged away.
+- A job that changes both unit and type is a move and a conversion. A rehire is never a conversion.
+- A job record that catches up with an earlier merger changes nothing.
+- A bridged gap is spent in the earlier job, so it's refused if that unit splits or closes inside it.
+- A unit's code is never used again after the unit ends.
+- One day's chart changes take effect together, and the units they name as a parent or in `into` have to
+  be open afterward. A unit may be renamed, moved and spin others off on one day, but can't do anything
+  else on the day that it opens or ends.
+- A unit that's split or closed must have no subunits left. One that merges into its own subunit needs
+  that subunit moved out by the same day.
+- A cell that a chart change doesn't use has to be empty.
+- Rows dated after today are checked for their form, and jobs for overlaps, but not against the chart.
+- A departure on the day of a reorganization belongs to the old chart, and a hire or a transfer to the new.
+- Under today's chart, a unit that lives on after a split keeps its whole past, and a split unit whose
+  successors have all merged is part of the unit that they became.
+- A milestone that falls on a day its month lacks, such as February 30, is that month's last day.
+- Percentages are rounded to the nearest, but 100% always means everyone, and 0% nobody.
+- Rows that had nobody in the period are left out, and so are rows with no starters in the retention table.
