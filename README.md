@@ -111,8 +111,10 @@ These are proved of the counting, for any classified history and any tree of row
 
 These are only tested: reading and refusing the files, joining jobs into spells, finding each person's
 moves and telling transfers from reorganizations, choosing the rows for each chart, the exact day of
-each milestone, the columns Transfer within, Conversions and Left in first year, and the printing. Beside
-the examples, the printed report is compared with a slow, separate model on random companies.
+each milestone, the columns Transfer within, Conversions and Left in first year, and the printing. So are
+the small date rules that the proofs share with the code, such as that a departure is dated the day
+after the last one worked. Beside the examples, the printed report is compared with a slow, separate
+model on random companies.
 
 That a person's moves are in order, and fall within their employment, is checked on every run.
 test/large.py runs 600,000 job records in 5,000 teams, for which a report takes about a second and 250 MB.
