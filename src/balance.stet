@@ -17,8 +17,13 @@ spec fn departs_from(person: Employment, view: View, period: Period, row: Int) -
   person.departure is some(day) and period.has(day) and view.holds(row, person.last_place())
 }
 
-spec fn stays_within(person: Employment, view: View, row: Int) -> Bool {
-  view.holds(row, person.hired_into) and person.moves.all(move => view.holds(row, move.to))
+// Says whether each of the person's moves in the period has both ends in the row, or neither.
+spec fn stays_on_one_side(person: Employment, view: View, period: Period, row: Int) -> Bool {
+  every at, move in person.moves {
+    if period.from <= move.day <= period.to {
+      view.holds(row, person.place_after(at)) == view.holds(row, move.to)
+    }
+  }
 }
 
 // How many of the person's first `move_count` moves cross the row's boundary. A move with both ends
@@ -33,7 +38,7 @@ spec fn crossings(
   move_count: Int,
 ) -> Int {
   decreases max(move_count, 0)
-  claim if stays_within(person, view, row) { result == 0 }
+  claim if stays_on_one_side(person, view, period, row) { result == 0 }
 
   if not 0 < move_count <= person.moves.size { return 0 }
   move = person.moves[move_count - 1]

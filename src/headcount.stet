@@ -48,9 +48,20 @@ pub fn count(staff: [Employment], view: View, period: Period) -> Headcount {
   claim result.departures.at(root)
     == staff.count(person => person.departure is some(day) and period.has(day))
 
-  // Moves that stay inside a row, however many, are never arrivals or departures for it.
+  // Each column of moves has exactly those of its cause that cross the row's boundary its way.
   claim every row: Int {
-    if staff.all(person => stays_within(person, view, row)) {
+    result.transfers_in.at(row) == all_crossings(staff, view, period, row, :transfer, :inward)
+      and result.transfers_out.at(row)
+        == all_crossings(staff, view, period, row, :transfer, :outward)
+      and result.reorganized_in.at(row)
+        == all_crossings(staff, view, period, row, :reorganization, :inward)
+      and result.reorganized_out.at(row)
+        == all_crossings(staff, view, period, row, :reorganization, :outward)
+  }
+
+  // Moves inside a row, or elsewhere in the organization, are never arrivals or departures for it.
+  claim every row: Int {
+    if staff.all(person => stays_on_one_side(person, view, period, row)) {
       result.transfers_in.at(row) == 0
         and result.transfers_out.at(row) == 0
         and result.reorganized_in.at(row) == 0
