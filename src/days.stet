@@ -19,7 +19,21 @@ pub fn start_of_previous_year(day: Day) -> Day {
   (time.Date.of(year, 1, 1) else panic("every year has a January 1")).day_number()
 }
 
-// A day that the later month lacks becomes its last. Returns none after the year 9999.
-pub fn months_after(day: Day, months: Int) -> Day? {
+// Says whether this many whole calendar months have gone by between two days. A month is complete
+// on the same day of a later month, or on that month's last day if it's too short.
+pub spec fn have_months_passed(start: Int, day: Int, months: Int) -> Bool {
+  first = time.date_of_epoch_day(start)
+  date = time.date_of_epoch_day(day)
+  months_apart = (date.year - first.year) * 12 + date.month - first.month
+  is_complete = date.day >= first.day or date.day == time.month_length(date.year, date.month)
+  months_apart > months or months_apart == months and is_complete
+}
+
+// Returns the first day on which that many months have passed, or none after the year 9999.
+pub fn months_after(day: Day, months: Size) -> Day? {
+  claim every later: Day {
+    (result is some(due) and due <= later) == have_months_passed(day, later, months)
+  }
+
   time.Date.from_day_number(day).plus_months(months).map(date => date.day_number())
 }

@@ -12,9 +12,32 @@ pub table Milestone | title: Str {
   year_1            | "1 year"
 }
 
+// Says whether someone who started on `start` has had time to reach the milestone by `day`.
+pub spec fn Milestone.has_come(self, start: Int, day: Int) -> Bool {
+  match self {
+    :days_30 => day - start >= 30
+    :days_90 => day - start >= 90
+    :months_6 => days.have_months_passed(start, day, 6)
+    :year_1 => days.have_months_passed(start, day, 12)
+  }
+}
+
 // Returns the day on which someone has to be employed still. It's none beyond the calendar's end.
 fn Milestone.day(self, start: Day) -> Day? {
-  claim if result is some(day) { day >= start + 30 }
+  // It's the first day on which the milestone has come.
+  claim every today: Day {
+    (result is some(day) and day <= today) == @has_come(start, today)
+  }
+
+  // However months are counted, nobody is judged early or kept waiting.
+  claim if result is some(day) {
+    match self {
+      :days_30 => day - start == 30
+      :days_90 => day - start == 90
+      :months_6 => 181 <= day - start <= 184
+      :year_1 => 365 <= day - start <= 366
+    }
+  }
 
   match self {
     :days_30 => Day.of(start + 30)
@@ -41,11 +64,12 @@ spec fn is_starter(person: Employment, view: View, period: Period, row: Int) -> 
 }
 
 spec fn has_had_time(person: Employment, milestone: Milestone, today: Day) -> Bool {
-  milestone.day(person.start) is some(day) and day <= today
+  milestone.has_come(person.start, today)
 }
 
-spec fn stayed_for(person: Employment, milestone: Milestone) -> Bool {
-  milestone.day(person.start) is some(day) and person.is_employed_on(day)
+// Says whether the person's last day came before the milestone.
+spec fn left_before(person: Employment, milestone: Milestone) -> Bool {
+  person.departure is some(gone) and not milestone.has_come(person.start, gone - 1)
 }
 
 pub fn at_milestone(
@@ -66,7 +90,7 @@ pub fn at_milestone(
     result.retained.at(row) == staff.count(
       person => is_starter(person, view, period, row)
         and has_had_time(person, milestone, today)
-        and stayed_for(person, milestone)
+        and not left_before(person, milestone)
     )
   }
 
