@@ -61,7 +61,42 @@ spec fn all_crossings(
   cause: Cause,
   direction: Direction,
 ) -> Int {
+  claim if staff.all(person => stays_on_one_side(person, view, period, row)) { result == 0 }
+
   staff.sum(person => crossings(person, view, period, row, cause, direction, person.moves.size))
+}
+
+// How many of the person's first `move_count` moves are transfers with both ends in the row.
+spec fn transfers_within(
+  person: Employment,
+  view: View,
+  period: Period,
+  row: Int,
+  move_count: Int,
+) -> Int {
+  decreases max(move_count, 0)
+  claim if row == root and 0 <= move_count <= person.moves.size {
+    result
+      == person.moves[..move_count].count(move => move.cause == :transfer and period.has(move.day))
+  }
+
+  if not 0 < move_count <= person.moves.size { return 0 }
+  move = person.moves[move_count - 1]
+  is_within = view.holds(row, person.place_after(move_count - 1)) and view.holds(row, move.to)
+  transfers_within(person, view, period, row, move_count - 1)
+    + one_if(is_within and move.cause == :transfer and period.has(move.day))
+}
+
+spec fn all_transfers_within(staff: [Employment], view: View, period: Period, row: Int) -> Int {
+  staff.sum(person => transfers_within(person, view, period, row, person.moves.size))
+}
+
+// A conversion counts where the person is once that day's moves have been made.
+spec fn all_conversions(staff: [Employment], view: View, period: Period, row: Int) -> Int {
+  staff.sum(person => person.conversions.count(conversion => {
+    period.has(conversion.day)
+      and is_placed_in(person, view, row, conversion.day, person.moves.size)
+  }))
 }
 
 // A person's moves in, less their moves out, make up the difference between the period's two ends.

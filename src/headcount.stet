@@ -38,7 +38,7 @@ pub fn count(staff: [Employment], view: View, period: Period) -> Headcount {
     staff_balance(staff, view, period, row)
   }
 
-  // The totals depend on nothing but who was employed when, so no chart can change them.
+  // The totals depend on nothing but what happened to whom, so no choice of rows can change them.
   claim result.opening.at(root) == staff.count(person => person.is_employed_on(period.from - 1))
   claim result.closing.at(root) == staff.count(person => person.is_employed_on(period.to))
   claim result.hires.at(root)
@@ -47,6 +47,28 @@ pub fn count(staff: [Employment], view: View, period: Period) -> Headcount {
     == staff.count(person => person.is_rehire and period.has(person.start))
   claim result.departures.at(root)
     == staff.count(person => person.departure is some(day) and period.has(day))
+  claim result.transfers_within.at(root) == staff.sum(
+    person => person.moves.count(move => move.cause == :transfer and period.has(move.day))
+  )
+  claim result.conversions.at(root)
+    == staff.sum(person => person.conversions.count(conversion => period.has(conversion.day)))
+
+  // On every row, each column of people counts exactly those that its heading says.
+  claim every row: Int {
+    result.opening.at(row) == staff.count(person => is_in(person, view, row, period.from - 1))
+      and result.hires.at(row)
+        == staff.count(person => not person.is_rehire and starts_in(person, view, period, row))
+      and result.rehires.at(row)
+        == staff.count(person => person.is_rehire and starts_in(person, view, period, row))
+      and result.departures.at(row)
+        == staff.count(person => departs_from(person, view, period, row))
+      and result.closing.at(row) == staff.count(person => is_in(person, view, row, period.to))
+  }
+
+  claim every row: Int {
+    result.transfers_within.at(row) == all_transfers_within(staff, view, period, row)
+      and result.conversions.at(row) == all_conversions(staff, view, period, row)
+  }
 
   // Each column of moves has exactly those of its cause that cross the row's boundary its way.
   claim every row: Int {
@@ -179,9 +201,23 @@ fn count_moves(
 }
 
 fn count_transfers_within(staff: [Employment], view: View, period: Period) -> Tally {
+  claim every row: Int {
+    result.at(row) == all_transfers_within(staff, view, period, row)
+  }
+
   var tally = Tally.new()
-  for person in staff {
+  for done, person in staff {
+    invariant every row: Int {
+      tally.at(row) == all_transfers_within(staff[..done], view, period, row)
+    }
+
     for at, move in person.moves {
+      invariant every row: Int {
+        tally.at(row)
+          == all_transfers_within(staff[..done], view, period, row)
+            + transfers_within(person, view, period, row, at)
+      }
+
       if move.cause != :transfer or not period.has(move.day) { continue }
       from = view.row_of(person.place_after(at))
       tally.count_in(view.tree, view.tree.common_row(from, view.row_of(move.to)))
@@ -192,6 +228,8 @@ fn count_transfers_within(staff: [Employment], view: View, period: Period) -> Ta
 }
 
 fn count_conversions(staff: [Employment], view: View, period: Period) -> Tally {
+  claim every row: Int { result.at(row) == all_conversions(staff, view, period, row) }
+
   var tally = Tally.new()
   for person in staff {
     for conversion in person.conversions {

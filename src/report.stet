@@ -3,7 +3,7 @@ import unicode
 import ./days { Day, Period }
 import ./employment { Employment }
 import ./headcount { Headcount }
-import ./retention { Milestone, Outcome }
+import ./retention { Milestone, Outcome, has_totals, left_before }
 import ./tree { Tally }
 import ./views { View }
 
@@ -17,6 +17,18 @@ pub type Report {
 }
 
 pub fn Report.new(staff: [Employment], take view: View, period: Period, today: Day) -> Report {
+  // No total in either table depends on the view, so choosing the other chart can't change one.
+  claim every column: Column {
+    figure(result.movements, column, tree.root) == total(staff, period, column)
+  }
+
+  claim result.early_departures.at(tree.root)
+    == staff.count(person => period.has(person.start) and left_before(person, :year_1))
+  claim result.outcomes.size == Milestone.all.size
+  claim every at, outcome in result.outcomes {
+    has_totals(outcome, staff, period, Milestone.all[at], today)
+  }
+
   movements = headcount.count(staff, view, period)
   early_departures = retention.early_departures(staff, view, period)
   outcomes = Milestone.all.map(each => retention.at_milestone(staff, view, period, each, today))
@@ -51,6 +63,22 @@ fn figure(movements: Headcount, column: Column, row: Int) -> Int {
     :closing => movements.closing.at(row)
     :transfers_within => movements.transfers_within.at(row)
     :conversions => movements.conversions.at(row)
+  }
+}
+
+// A figure for the whole organization, which no move enters or leaves.
+spec fn total(staff: [Employment], period: Period, column: Column) -> Int {
+  match column {
+    :opening => staff.count(person => person.is_employed_on(period.from - 1))
+    :hires => staff.count(person => not person.is_rehire and period.has(person.start))
+    :rehires => staff.count(person => person.is_rehire and period.has(person.start))
+    :transfers_in | :reorganized_in | :transfers_out | :reorganized_out => 0
+    :departures => staff.count(person => person.departure is some(day) and period.has(day))
+    :closing => staff.count(person => person.is_employed_on(period.to))
+    :transfers_within => staff.sum(
+      person => person.moves.count(move => move.cause == :transfer and period.has(move.day))
+    )
+    :conversions => staff.sum(person => person.conversions.count(each => period.has(each.day)))
   }
 }
 

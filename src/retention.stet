@@ -2,7 +2,7 @@
 // wherever they went next.
 import ./days { Day, Period }
 import ./employment { Employment }
-import ./tree { Tally }
+import ./tree { Tally, root }
 import ./views { View }
 
 pub table Milestone | title: Str {
@@ -68,8 +68,25 @@ spec fn has_had_time(person: Employment, milestone: Milestone, today: Day) -> Bo
 }
 
 // Says whether the person's last day came before the milestone.
-spec fn left_before(person: Employment, milestone: Milestone) -> Bool {
+pub spec fn left_before(person: Employment, milestone: Milestone) -> Bool {
   person.departure is some(gone) and not milestone.has_come(person.start, gone - 1)
+}
+
+// Says whether the whole organization's figures are right. No chart comes into them.
+pub spec fn has_totals(
+  outcome: Outcome,
+  staff: [Employment],
+  period: Period,
+  milestone: Milestone,
+  today: Day,
+) -> Bool {
+  outcome.eligible.at(root)
+      == staff.count(person => period.has(person.start) and has_had_time(person, milestone, today))
+    and outcome.retained.at(root) == staff.count(
+      person => period.has(person.start)
+        and has_had_time(person, milestone, today)
+        and not left_before(person, milestone)
+    )
 }
 
 pub fn at_milestone(
@@ -94,6 +111,8 @@ pub fn at_milestone(
     )
   }
 
+  claim has_totals(result, staff, period, milestone, today)
+
   // No rate is above 100%, and nobody is judged in their first 30 days.
   claim every row: Int { result.retained.at(row) <= result.eligible.at(row) }
   claim if today < period.from + 30 {
@@ -114,6 +133,12 @@ pub fn at_milestone(
 
 // Counts the starters who have left within their first year, however recently they started.
 pub fn early_departures(staff: [Employment], view: View, period: Period) -> Tally {
+  claim every row: Int {
+    result.at(row) == staff.count(
+      person => is_starter(person, view, period, row) and left_before(person, :year_1)
+    )
+  }
+
   var departures = Tally.new()
   for person in staff {
     if period.has(person.start) and left_early(person) {
