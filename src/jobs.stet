@@ -1,5 +1,7 @@
 // Reads the job records, and joins each person's into spells of unbroken employment. This module
 // knows nothing of the chart, so no reorganization can start or end a spell.
+part joining
+
 import ./days { Day }
 import ./input { Problem, Row }
 
@@ -17,11 +19,52 @@ pub fn Spell.end(self) -> Day? { @jobs[@jobs.size - 1].end }
 // Returns the spells in order of employee, and then of date. A job lasts through a gap of up to
 // `max_gap` days before the next one.
 pub fn read_spells(text: Str, max_gap: Size = 0) -> List<Spell> {
-  var jobs = input.read_rows(text, ["employee", "unit", "type", "start", "end"], parse_job)
+  // Well-formed records, in any order, are refused just when someone has two jobs at once.
+  claim if read_jobs(text) returns records { succeeds == are_consistent(records) } else { fails }
+  claim if succeeds and read_jobs(text) returns records { are_spells_of(result, records, max_gap) }
+
+  join(by_person(read_jobs(text)), max_gap)
+}
+
+fn read_jobs(text: Str) -> List<Job> {
+  input.read_rows(text, ["employee", "unit", "type", "start", "end"], parse_job)
+}
+
+fn by_person(take jobs: List<Job>) -> List<Job> {
+  claim is_by_person(result) and is_permutation(result, old jobs)
+  claim are_consistent(result) == are_consistent(old jobs)
+
   jobs.sort_by(job => (job.employee[..], job.start))
+  jobs
+}
+
+fn join(jobs: [Job], max_gap: Size) -> List<Spell> {
+  proved require is_by_person(jobs)
+  claim succeeds == are_consistent(jobs)
+  claim if succeeds { are_spells_of(result, jobs, max_gap) }
+  claim if fails input.Rejected { problems: found } { blames_clashes(found, jobs) }
 
   var spells = List<Spell>(), problems = List<Problem>()
   for at, job in jobs {
+    invariant problems.is_empty() == are_consistent(jobs[..at])
+    invariant problems.is_empty() or blames_clashes(problems, jobs)
+    invariant spells.is_empty() == (at == 0)
+    invariant if problems.is_empty() and at > 0 {
+      spells[spells.size - 1].jobs.last() == jobs[at - 1]
+    }
+
+    invariant every spell in spells {
+      any i in 0..at { jobs[i] == spell.jobs[0] }
+    }
+
+    invariant if problems.is_empty() { spells.flat_map(spell => spell.jobs) == jobs[..at] }
+    invariant if problems.is_empty() {
+      every spell in spells { spell.is_unbroken(max_gap) }
+    }
+
+    invariant if problems.is_empty() { are_apart(spells, max_gap) }
+    invariant if problems.is_empty() { marks_rehires(spells) }
+
     if at == 0 or jobs[at - 1].employee != job.employee {
       spells.push(Spell { is_rehire: false, jobs: [job] })
       continue

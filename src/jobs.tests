@@ -32,6 +32,18 @@ test "a gap that's short enough can be bridged" {
   expect spells_of(weekend, max_gap: 1) == ["ann hire [2]", "ann rehire [3]"]
 }
 
+test "a gap is never bridged between two people, and an overlap never is" {
+  longest: Size = 1 << 56
+  expect spells_of("ann,A,staff,0000-01-01,0000-01-01\nann,A,staff,9999-12-31,", longest)
+    == ["ann hire [2, 3]"]
+  expect spells_of("ann,A,staff,2025-01-01,2025-01-31\nbo,A,staff,2025-02-01,", longest)
+    == ["ann hire [2]", "bo hire [3]"]
+  expect spells_of(
+    "ann,A,staff,2025-01-01,9999-12-31\nann,B,staff,2025-02-01,",
+    longest,
+  ) fails input.Rejected { .. }
+}
+
 test "records may come in any order" {
   expect spells_of("bo,A,staff,2025-03-01,\nann,A,staff,2025-02-01,\nbo,B,staff,2025-01-01,")
     == ["ann hire [3]", "bo hire [4, 2]"]
