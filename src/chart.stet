@@ -32,6 +32,25 @@ pub type Chart {
   by_code: Map<Text, UnitId> = Map(),
   by_position: Map<Place, PlaceId> = Map(),
 }
+  claim every code, id in @by_code { Int(id) < @units.size and @units[id].code == code }
+  claim every place, id in @by_position { Int(id) < @places.size and @places[id] == place }
+
+  // No unit is ever given another unit's place.
+  claim every at, unit in @units {
+    every entry in unit.places {
+      Int(entry.value) < @places.size and Int(@places[entry.value].unit) == at
+    }
+  }
+
+// Says whether a unit with this code is open on this day.
+pub spec fn Chart.has_open(self, code: Str, day: Day) -> Bool {
+  any unit in @units { unit.code == code and unit.is_open_on(day) }
+}
+
+// Says whether this is a place of the unit with this code.
+pub spec fn Chart.is_place_of(self, place: PlaceId, code: Str) -> Bool {
+  @places.get(Int(place)) is some(found) and @units.get(Int(found.unit))?.code == code
+}
 
 pub fn Chart.find(self, code: Str) -> UnitId? { @by_code.get(code) }
 
@@ -77,6 +96,8 @@ fn latest<T>(timeline: [Dated<T>], day: Day) -> read T {
 
 // Returns the unit that has this code, or else says why it can't be used on this day.
 pub fn Chart.open_unit(self, code: Str, day: Day, line: Int) -> UnitId {
+  claim if succeeds { @units[result].code == code and @has_open(code, day) }
+
   id = @find(code)
     else fail Problem { line, message: "{code} isn't in the chart on {days.show(day)}" }
   unit = @units[id]

@@ -1,4 +1,6 @@
 // Follows each spell of employment through the chart, and classifies what happened in it.
+part faithful
+
 import unicode
 import ./chart { Chart, PlaceId, Unit, UnitId }
 import ./days { Day }
@@ -8,12 +10,60 @@ import ./jobs { Job, Spell }
 
 // Leaves out whatever comes after `as_of`. It reports the first mistake of every spell.
 pub fn employments(spells: [Spell], org: Chart, as_of: Day) -> List<Employment> {
+  proved require jobs.are_in_sequence(spells)
+
   // Whatever the chart does, the hires and departures are exactly those in the job records.
   claim if succeeds { has_same_dates(result, spells, as_of) }
+
+  // Up to today, the people employed on a day are those with a spell that includes it.
+  claim if succeeds {
+    every day: Int {
+      if day <= as_of {
+        result.count(person => person.is_employed_on(day))
+          == spells.count(spell => includes(spell, day))
+      }
+    }
+  }
+
+  // Nobody is counted twice on any day.
+  claim if succeeds { counts_nobody_twice(result) }
+
+  // A job is never accepted in a unit that isn't open on its first day.
+  claim if succeeds {
+    every spell in spells { starts_in_open_units(spell, org, as_of) }
+  }
+
+  // The chart alone never makes a transfer or a conversion, or chooses where a hire goes.
+  claim if succeeds {
+    every person in result {
+      any spell in spells { is_on_record(person, spell, org) }
+    }
+  }
 
   var classified = List<Employment>(), problems = List<Problem>()
   for at, spell in spells {
     invariant if problems.is_empty() { has_same_dates(classified, spells[..at], as_of) }
+    invariant counts_nobody_twice(classified)
+    invariant every person in classified {
+      every later in at..spells.size { is_gone_before(person, spells[later], as_of) }
+    }
+
+    invariant if problems.is_empty() {
+      every day: Int {
+        if day <= as_of {
+          classified.count(person => person.is_employed_on(day))
+            == spells[..at].count(each => includes(each, day))
+        }
+      }
+    }
+
+    invariant if problems.is_empty() {
+      every each in spells[..at] { starts_in_open_units(each, org, as_of) }
+    }
+
+    invariant every person in classified {
+      any each in spells { is_on_record(person, each, org) }
+    }
 
     if spell.first().start > as_of { continue }
     each = follow(spell, org, as_of) catch problem {
@@ -28,23 +78,21 @@ pub fn employments(spells: [Spell], org: Chart, as_of: Day) -> List<Employment> 
   classified
 }
 
-spec fn has_same_dates(staff: [Employment], spells: [Spell], as_of: Day) -> Bool {
-  begun = spells.filter(spell => spell.first().start <= as_of)
-  staff.map(person => (person.is_rehire, person.start, person.departure))
-    == begun.map(spell => (spell.is_rehire, spell.first().start, departure_by(spell, as_of)))
-}
-
 // Returns the day after the last one worked, if that day has come.
 fn departure_by(spell: Spell, as_of: Day) -> Day? {
   if spell.end() is some(end) and end < as_of { end + 1 } else { none }
 }
 
 fn follow(spell: Spell, org: Chart, as_of: Day) -> Employment {
+  proved require spell.is_in_order()
   claim if succeeds {
     result.is_rehire == spell.is_rehire
       and result.start == spell.first().start
       and result.departure == departure_by(spell, as_of)
   }
+
+  claim if succeeds { starts_in_open_units(spell, org, as_of) }
+  claim if succeeds { is_on_record(result, spell, org) }
 
   first = spell.first()
   unit = org.open_unit(first.unit, first.start, first.line)

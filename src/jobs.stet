@@ -22,6 +22,7 @@ pub fn read_spells(text: Str, max_gap: Size = 0) -> List<Spell> {
   // Well-formed records, in any order, are refused just when someone has two jobs at once.
   claim if read_jobs(text) returns records { succeeds == are_consistent(records) } else { fails }
   claim if succeeds and read_jobs(text) returns records { are_spells_of(result, records, max_gap) }
+  claim if succeeds { are_in_sequence(result) }
 
   join(by_person(read_jobs(text)), max_gap)
 }
@@ -60,6 +61,10 @@ fn join(jobs: [Job], max_gap: Size) -> List<Spell> {
     invariant if problems.is_empty() { spells.flat_map(spell => spell.jobs) == jobs[..at] }
     invariant if problems.is_empty() {
       every spell in spells { spell.is_unbroken(max_gap) }
+    }
+
+    invariant if problems.is_empty() {
+      every spell in spells { spell.is_in_order() }
     }
 
     invariant if problems.is_empty() { are_apart(spells, max_gap) }

@@ -31,10 +31,15 @@ spec fn Job.leaves_gap(self, start: Day, max_gap: Size) -> Bool {
   @end is some(end) and start > end + 1 + max_gap
 }
 
+pub spec fn Spell.is_in_order(self) -> Bool {
+  every j in 0..@jobs.size {
+    every i in 0..j { @jobs[i].start < @jobs[j].start }
+  }
+}
+
 spec fn Spell.is_unbroken(self, max_gap: Size) -> Bool {
   every at in 1..@jobs.size {
     @jobs[at].employee == @jobs[0].employee
-      and @jobs[at - 1].start < @jobs[at].start
       and not @jobs[at - 1].leaves_gap(@jobs[at].start, max_gap)
   }
 }
@@ -42,7 +47,7 @@ spec fn Spell.is_unbroken(self, max_gap: Size) -> Bool {
 spec fn is_same_person(a: Spell, b: Spell) -> Bool { a.jobs[0].employee == b.jobs[0].employee }
 
 // Says whether everyone is away for more than `max_gap` days between any two of their spells.
-pub spec fn are_apart(spells: [Spell], max_gap: Size) -> Bool {
+spec fn are_apart(spells: [Spell], max_gap: Size) -> Bool {
   every j in 0..spells.size {
     every i in 0..j {
       if is_same_person(spells[i], spells[j]) {
@@ -50,6 +55,11 @@ pub spec fn are_apart(spells: [Spell], max_gap: Size) -> Bool {
       }
     }
   }
+}
+
+// Says whether each person's spells, and the jobs in them, come one after another.
+pub spec fn are_in_sequence(spells: [Spell]) -> Bool {
+  are_apart(spells, 0) and every spell in spells { spell.is_in_order() }
 }
 
 spec fn marks_rehires(spells: [Spell]) -> Bool {
@@ -62,7 +72,7 @@ spec fn marks_rehires(spells: [Spell]) -> Bool {
 // all of a person's spells but the earliest are rehires.
 spec fn are_spells_of(spells: [Spell], jobs: [Job], max_gap: Size) -> Bool {
   is_permutation(spells.flat_map(spell => spell.jobs), jobs)
-    and (every spell in spells { spell.is_unbroken(max_gap) })
+    and (every spell in spells { spell.is_in_order() and spell.is_unbroken(max_gap) })
     and are_apart(spells, max_gap)
     and marks_rehires(spells)
 }
