@@ -15,8 +15,10 @@ pub data Event { date: Date, kind: Text, from: Route = [], to: Route = [] }
 pub type Company {
   pub readonly states: List<State> = [],  // One for the end of each day on which anything happened.
   pub readonly events: List<Event> = [],
+  pub readonly max_gap: Int,  // Its records are meant to be read with this --max-gap.
   chart_rows: List<Text> = [],
   job_rows: Map<Text, List<Text>> = Map(),  // A person's last row lacks its end while they work.
+  last_change: Map<Text, Date> = Map(),     // When each person last began a job, or left.
   now: State,
   rng: random.Rng,
 }
@@ -25,7 +27,9 @@ pub fn later(date: Date, count: Int) -> Date { date.plus_days(count) else panic(
 
 pub fn simulate_company(seed: u32) -> Company {
   first = Date.of(2024, 1, 1) else panic("that's a date")
-  var company = Company { now: State { date: first }, rng: random.new(seed) }
+  var rng = random.new(seed)
+  max_gap = [0, 0, 1, 2, 28, 29][rng.below(6)]  // These are close to the steps below.
+  var company = Company { max_gap, now: State { date: first }, rng }
   for _ in 0..4 { _ = company.open_team() }
   for _ in 0..30 {
     company.live_one_day()
@@ -115,17 +119,19 @@ fn Company.end_team(edit self, code: Str, verb: Str, heirs: [Text]) {
 }
 
 fn Company.hire(edit self, name: Str) {
+  if @last_change.get(name) is some(gone) and @now.date <= later(gone, @max_gap) { return }
   code = @any_team()
   @note(if @job_rows.has(name) { "rehire" } else { "hire" }, [], @now.route(code))
   @now.workers[name] = Worker { route: @now.route(code), job_type: "intern", started: @now.date }
-  @job_rows.get_or_insert(name, []).push("{name},{code},intern,{@now.date},")
+  @start_job(name, code, "intern")
 }
 
 fn Company.work(edit self, name: Str, spin_offs: [(Text, Text)]) {
   before = @now.workers[name]
   if @rng.below(7) == 0 {
     @note("departure", before.route, [])
-    @end_job(name)
+    @end_job(name, later(@now.date, -1))
+    @last_change[name] = @now.date
     _ = @now.workers.swap_remove(name)
     return
   }
@@ -149,12 +155,20 @@ fn Company.work(edit self, name: Str, spin_offs: [(Text, Text)]) {
 
   needs_no_record = (next == code or team.heirs == [next]) and job_type == before.job_type
   if needs_no_record and @rng.below(3) > 0 { return }
-  if @rng.below(2) == 0 { @end_job(name) }
-  @job_rows[name].push("{name},{next},{job_type},{@now.date},")
+  if @rng.below(2) == 0 {
+    gap = [0, @max_gap / 2, @max_gap][@rng.below(3)]
+    @end_job(name, max(later(@now.date, -1 - gap), @last_change[name]))
+  }
+
+  @start_job(name, next, job_type)
 }
 
-fn Company.end_job(edit self, name: Str) {
-  last_day = later(@now.date, -1)
+fn Company.start_job(edit self, name: Str, code: Str, job_type: Str) {
+  @job_rows.get_or_insert(name, []).push("{name},{code},{job_type},{@now.date},")
+  @last_change[name] = @now.date
+}
+
+fn Company.end_job(edit self, name: Str, last_day: Date) {
   edit rows = @job_rows[name]
   rows[rows.size - 1].add("{last_day}")
 }

@@ -1,6 +1,6 @@
 // These tests run the real main on a simulated machine.
 import server/scenarios { CommandResult, run_command, start_command, write_file }
-import ./company { later, simulate_company }
+import ./company { Company, later, simulate_company }
 import ./model
 import ./samples { chart_header, jobs_header }
 
@@ -102,13 +102,17 @@ test "a reader that goes away ends the tool with 141" with scenarios {
   })
 }
 
+fn run_on(company: Company, options: Str) -> CommandResult {
+  write_file("jobs.csv", company.jobs_file())
+  write_file("chart.csv", company.chart_file())
+  run_command("jobs.csv chart.csv --max-gap {company.max_gap} {options}")
+}
+
 test "a random company's records are accepted, and its changes are classified" (seed: u32)
     with scenarios {
   company = simulate_company(seed)
   with_example(() => {
-    write_file("jobs.csv", company.jobs_file())
-    write_file("chart.csv", company.chart_file())
-    listed = run_command("jobs.csv chart.csv --changes --from 2024-01-01 --as-of 2035-01-01")
+    listed = run_on(company, "--changes --from 2024-01-01 --as-of 2035-01-01")
     expect listed.stderr == ""
     for kind in ["hire", "rehire", "transfer", "conversion", "departure"] {
       dates =
@@ -129,11 +133,8 @@ test "the whole report matches a slow model" (seed: u32, lead: Gap, length: Gap,
   to = later(from, length)
   today = later(to, wait)
   with_example(() => {
-    write_file("jobs.csv", company.jobs_file())
-    write_file("chart.csv", company.chart_file())
     for which in ["today", "then"] {
-      printed =
-        run_command("jobs.csv chart.csv --from {from} --to {to} --as-of {today} --chart {which}")
+      printed = run_on(company, "--from {from} --to {to} --as-of {today} --chart {which}")
       expect printed.stderr == ""
       question = model.Question { from, to, today, is_todays_chart: which == "today" }
       expect model.printed_tables(printed.stdout) == model.expected_tables(company, question)
