@@ -45,3 +45,4 @@ SPEC.md is a short brief. These were decided without the owner.
 - A milestone that falls on a day its month lacks, such as February 30, is that month's last day.
 - Percentages are rounded to the nearest, but 100% always means everyone, and 0% nobody.
 - Rows that had nobody in the period are left out, and so are rows with no starters in the retention table.
+- The units under one parent are listed by name, ignoring case, and then by code.

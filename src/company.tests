@@ -7,7 +7,7 @@ import time { Date }
 // is empty for someone who isn't employed.
 pub type Route = List<Text>
 
-pub data Team { parent: Text, is_open: Bool = true, heirs: List<Text> = [] }
+pub data Team { name: Text, parent: Text, is_open: Bool = true, heirs: List<Text> = [] }
 pub data Worker { route: Route, job_type: Text, started: Date }
 pub data State { date: Date, teams: Map<Text, Team> = Map(), workers: Map<Text, Worker> = Map() }
 pub data Event { date: Date, kind: Text, from: Route = [], to: Route = [] }
@@ -48,7 +48,7 @@ pub fn Company.jobs_file(self) -> Text {
   "employee,unit,type,start,end\n{@job_rows.values().flat_map(rows => rows.reversed()).join("\n")}"
 }
 
-fn State.route(self, code: Str) -> Route {
+pub fn State.route(self, code: Str) -> Route {
   if code == "" { ["Whole"] } else { @route(@teams[code].parent) + [code] }
 }
 
@@ -64,15 +64,29 @@ fn Company.any_team(edit self) -> Text {
 fn Company.open_team(edit self) -> Text {
   code = "U{@now.teams.size}"
   parent = if @now.teams.is_empty() or @rng.below(4) == 0 { "" } else { @any_team() }
-  @now.teams[code] = Team { parent }
-  @chart_rows.push("{@now.date},open,{code},{code},{parent},")
+  name = @any_name()
+  @now.teams[code] = Team { name, parent }
+  @chart_rows.push("{@now.date},open,{code},{name},{parent},")
   code
+}
+
+// There are so few that units often share one, and one of them is also a unit's code.
+fn Company.any_name(edit self) -> Text { ["Sales", "sales", "Help Desk", "U1"][@rng.below(4)] }
+
+// The team may also have moved today, or spun another off.
+fn Company.rename_team(edit self) {
+  code = @any_team()
+  if not (@states.last() is some(yesterday) and yesterday.teams.has(code)) { return }
+  name = @any_name()
+  @now.teams[code].name = name
+  @chart_rows.push("{@now.date},rename,{code},{name},,")
 }
 
 fn Company.live_one_day(edit self) {
   var settled = Set<Text>(), spin_offs = List<(Text, Text)>()
   if @states.is_empty() { settled.extend(@open_codes()) }
   for _ in 0..@rng.below(4) { @edit_chart(edit settled, edit spin_offs) }
+  if @rng.below(2) == 0 { @rename_team() }
   for name in ["ann", "bo", "cy", "di", "ed", "flo"] {
     if @now.workers.has(name) { @work(name, spin_offs) } else if @rng.below(3) == 0 { @hire(name) }
   }

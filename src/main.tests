@@ -1,4 +1,5 @@
 // These tests run the real main on a simulated machine.
+import random
 import server/scenarios { CommandResult, run_command, start_command, write_file }
 import ./company { Company, later, simulate_company }
 import ./model
@@ -65,6 +66,16 @@ test "--max-gap keeps a weekend between two jobs from being a departure" with sc
   })
 }
 
+test "units that share a name keep their own rows, in order of their codes" with scenarios {
+  with_example(() => {
+    write_file("chart.csv", "{chart_header}2020-01-01,open,B,Sales,,\n2020-01-01,open,A,Sales,,")
+    write_file("jobs.csv", "{jobs_header}ann,B,staff,2020-01-01,\nbo,A,staff,2020-01-01,")
+    printed = run_command("{example} --chart {each("today", "then")}").stdout
+    rows = printed.lines().filter(line => line.contains("Sales"))
+    expect rows.map(line => line.words().list()[..3].join(" ")) == ["Sales [A] 1", "Sales [B] 1"]
+  })
+}
+
 test "without --as-of, today comes from the clock" with scenarios {
   with_example(() => {
     today = time.date(Clock.now())
@@ -102,9 +113,15 @@ test "a reader that goes away ends the tool with 141" with scenarios {
   })
 }
 
-fn run_on(company: Company, options: Str) -> CommandResult {
-  write_file("jobs.csv", company.jobs_file())
-  write_file("chart.csv", company.chart_file())
+fn shuffled(file: Str, order: u32) -> Text {
+  var lines = file.lines(), rng = random.new(order)
+  rng.shuffle(edit lines[1..])
+  lines.join("\n")
+}
+
+fn run_on(company: Company, options: Str, order: u32 = 0) -> CommandResult {
+  write_file("jobs.csv", shuffled(company.jobs_file(), order))
+  write_file("chart.csv", shuffled(company.chart_file(), order))
   run_command("jobs.csv chart.csv --max-gap {company.max_gap} {options}")
 }
 
@@ -138,6 +155,16 @@ test "the whole report matches a slow model" (seed: u32, lead: Gap, length: Gap,
       expect printed.stderr == ""
       question = model.Question { from, to, today, is_todays_chart: which == "today" }
       expect model.printed_tables(printed.stdout) == model.expected_tables(company, question)
+    }
+  })
+}
+
+test "the order of the rows in the files changes nothing in the report" (seed: u32) with scenarios {
+  company = simulate_company(seed)
+  with_example(() => {
+    for which in ["today", "then"] {
+      options = "--from 2024-01-01 --as-of 2026-01-01 --chart {which}"
+      expect run_on(company, options, order: 1) == run_on(company, options, order: 2)
     }
   })
 }

@@ -5,7 +5,7 @@ import ./company { Company, Route, State, later }
 
 pub data Question { from: Date, to: Date, today: Date, is_todays_chart: Bool }
 
-// Maps each row's route to its cells, with single spaces between them.
+// Maps each row's route to its caption and its cells, with single spaces between them.
 pub data Tables { headcount: Map<Route, Text> = Map(), retention: Map<Route, Text> = Map() }
 
 pub fn expected_tables(company: Company, question: Question) -> Tables {
@@ -21,11 +21,13 @@ pub fn expected_tables(company: Company, question: Question) -> Tables {
   for row in rows {
     figures = model.headcount(row)
     if row.size == 1 or figures.any(figure => figure != 0) {
-      tables.headcount[row] = figures.map(figure => "{figure}").join(" ")
+      tables.headcount[row] = "{model.caption(row)} {figures.map(figure => "{figure}").join(" ")}"
     }
 
     cells = model.retention(row)
-    if row.size == 1 or cells[0] != "0" { tables.retention[row] = cells.join(" ") }
+    if row.size == 1 or cells[0] != "0" {
+      tables.retention[row] = "{model.caption(row)} {cells.join(" ")}"
+    }
   }
 
   tables
@@ -51,6 +53,43 @@ fn Model.route_today(self, code: Str) -> Route {
   var shared = copy heirs[0]
   while not heirs.all(heir => heir.first_items(shared.size) == shared) { _ = shared.pop() }
   shared + [code]
+}
+
+fn Model.caption(self, row: Route) -> Text {
+  if row.size == 1 { return "Whole organization" }
+  code = row[row.size - 1]
+  (name, notes) = if @question.is_todays_chart { @label_today(code) } else { @label_then(row) }
+  if notes.is_empty() { "{name} [{code}]" } else { "{name} [{code}] ({notes.join(", ")})" }
+}
+
+fn Model.label_today(self, code: Str) -> (Text, List<Text>) {
+  team = @today.teams[code]
+  if team.is_open { return (team.name, []) }
+  (team.name, ["{if team.heirs.is_empty() { "closed" } else { "split" }} {@end_of(code)}"])
+}
+
+fn Model.label_then(self, row: Route) -> (Text, List<Text>) {
+  code = row[row.size - 1]
+  history = @company.states.filter(state => state.date <= @question.to and state.teams.has(code))
+  stay = history.find_last_where(state => state.teams[code].is_open and state.route(code) == row)
+  last_day = match stay {
+    some(at) => history.get(at + 1).map(next => later(next.date, -1)) else @question.to
+    none => later(@end_of(code), -1)  // It only passed through, on the day that it ended.
+  }
+
+  first_day = max(history[0].date, min(later(@question.from, -1), last_day))
+  name = state_on(@company, last_day).teams[code].name
+  first_name = state_on(@company, first_day).teams[code].name
+
+  var notes = List<Text>()
+  if first_name != name { notes.push("was {first_name}") }
+  if last_day < @question.to { notes.push("until {last_day}") }
+  (name, notes)
+}
+
+fn Model.end_of(self, code: Str) -> Date {
+  ended = @company.states.first_where(state => state.teams.get(code)?.is_open == false)
+  ended?.date else panic("it has ended")
 }
 
 fn Model.holds(self, row: Route, route: Route) -> Bool {
@@ -118,7 +157,7 @@ fn milestones(start: Date) -> List<Date> {
     + [6, 12].map(count => start.plus_months(count) else panic("it's near 2024"))
 }
 
-// Reads a printed report back. The simulated units have names of one word.
+// Reads a printed report back. A row is known by its code, since names repeat.
 pub fn printed_tables(report: Str) -> Tables {
   sections = report.split_text("\n\n")
   Tables { headcount: read_table(sections[1]), retention: read_table(sections[3]) }
@@ -128,10 +167,9 @@ fn read_table(text: Str) -> Map<Route, Text> {
   var rows = Map<Route, Text>(), route = Route()
   for line in text.lines()[2..] {
     route.truncate(line.skip(0, " ") / 2)
-    route.push(line.words().first() else panic("a row has a caption"))
-    (_, cells) = line.trim().cut_text("  ")
+    route.push(if line.cut('[').1 is some(rest) { rest.cut(']').0 } else { "Whole" })
     expect not rows.has(route)
-    rows[route] = (cells else panic("a row has figures")).words().list().join(" ")
+    rows[route] = line.words().list().join(" ")
   }
 
   rows

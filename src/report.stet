@@ -84,7 +84,11 @@ spec fn total(staff: [Employment], period: Period, column: Column) -> Int {
 
 // Lists the rows that had anyone, with their depths. The total is always there.
 fn Report.shown_rows(self) -> List<(Int, Int)> {
-  ordered = @view.tree.in_reading_order(row => unicode.name_key(@view.labels[row].name))
+  ordered = @view.tree.in_reading_order(row => {
+    label = @view.labels[row]
+    (unicode.name_key(label.name), copy label.code)
+  })
+
   ordered.filter(((row, _)) => row == tree.root or @movements.has_anyone(row))
 }
 

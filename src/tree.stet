@@ -105,7 +105,7 @@ pub fn Tally.count_in(edit self, tree: Tree, inner: Int) {
 }
 
 // Lists each row, with its depth, ahead of the rows below it. Siblings are in order of `key`.
-pub fn Tree.in_reading_order(self, key: fn(Int) -> Text) -> List<(Int, Int)> {
+pub fn Tree.in_reading_order<K: Ordered + Owned>(self, key: fn(Int) -> K) -> List<(Int, Int)> {
   var children = List.filled(@size(), List<Int>())
   for row in 1..@size() { children[@parents[row]].push(row) }
 
