@@ -46,3 +46,5 @@ SPEC.md is a short brief. These were decided without the owner.
 - Percentages are rounded to the nearest, but 100% always means everyone, and 0% nobody.
 - Rows that had nobody in the period are left out, and so are rows with no starters in the retention table.
 - The units under one parent are listed by name, ignoring case, and then by code.
+- Under the chart of the time, a row has the unit's name on its last day in that place, or the period's
+  if that's sooner. "was" gives its name before the period, if that differs, and "until" that last day.

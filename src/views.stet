@@ -44,6 +44,10 @@ pub fn chart_of_the_time(org: Chart, period: Period) -> View {
     for at, entry in unit.places {
       if entry.day > period.to { break }
       vacated = unit.places.get(at + 1)?.day else unit.ending?.day
+
+      // A unit that's carried back to an earlier place on the day that it ends spends no time
+      // there.
+      if vacated == entry.day and unit.places[..at].any(each => each.value == entry.value) { break }
       labels[rows[Int(entry.value)]] = label_of_the_time(unit, vacated, period)
     }
   }

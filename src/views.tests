@@ -26,6 +26,13 @@ test "the chart of the time keeps units that ended, and knows no later names" {
     == ["Engineering", "-Apps", "-Web, until 2025-05-31", "Operations", "-Help Desk"]
 }
 
+test "a team that ends on the day its parent moves back isn't shown as having returned" {
+  rows = "2025-03-01,move,ENG,,OPS,\n2025-09-01,move,ENG,,,\n2025-09-01,merge,WEB,,,OPS"
+  outline = chart_of_the_time(chart_with(rows), year_2025()).outline()
+  expect outline.filter(line => line.contains("Web"))
+    == ["-Web, until 2025-02-28", "--Web, until 2025-08-31"]
+}
+
 fn today_after(rows: Str) -> List<Text> {
   todays_chart(chart_with(rows), day("2026-12-31")).outline()
 }
