@@ -3,7 +3,9 @@ import random
 import server/scenarios { CommandResult, run_command, start_command, write_file }
 import ./company { Company, later, simulate_company }
 import ./model
+import ./referee { Referee }
 import ./samples { chart_header, jobs_header }
+import ./slips { Slip, with_malformed_rows, with_slip }
 
 const example_jobs: [u8] = embed "../example/jobs.csv"
 const example_chart: [u8] = embed "../example/chart.csv"
@@ -120,9 +122,21 @@ fn shuffled(file: Str, order: u32) -> Text {
 }
 
 fn run_on(company: Company, options: Str, order: u32 = 0) -> CommandResult {
-  write_file("jobs.csv", shuffled(company.jobs_file(), order))
-  write_file("chart.csv", shuffled(company.chart_file(), order))
-  run_command("jobs.csv chart.csv --max-gap {company.max_gap} {options}")
+  var files = files_of(company)
+  for _, edit text in files { text = shuffled(text, order) }
+  run_on_files(files, "--max-gap {company.max_gap} {options}")
+}
+
+fn files_of(company: Company) -> Map<Text, Text> {
+  var files = Map<Text, Text>()
+  files["jobs.csv"] = company.jobs_file()
+  files["chart.csv"] = company.chart_file()
+  files
+}
+
+fn run_on_files(files: Map<Text, Text>, options: Str) -> CommandResult {
+  for name, text in files { write_file(name, text) }
+  run_command("jobs.csv chart.csv {options}")
 }
 
 test "a random company's records are accepted, and its changes are classified" (seed: u32)
@@ -165,6 +179,53 @@ test "the order of the rows in the files changes nothing in the report" (seed: u
     for which in ["today", "then"] {
       options = "--from 2024-01-01 --as-of 2026-01-01 --chart {which}"
       expect run_on(company, options, order: 1) == run_on(company, options, order: 2)
+    }
+  })
+}
+
+// Expects a refusal of this file, with no report, and returns the lines that it names.
+fn refused_lines(printed: CommandResult, file: Str) -> List<Int> {
+  expect printed.exit_code == 1 and printed.stdout == "" and printed.stderr != ""
+  printed.stderr.lines().map(message => {
+    rest = message.strip_prefix("retention: {file}:") else panic("another file is blamed")
+    rest.cut(':').0.to_int() else panic("a message has no line")
+  })
+}
+
+test "a slip in a random company's records is refused just if it's a contradiction" (seed: u32)
+    with scenarios {
+  company = simulate_company(seed)
+  var rng = random.new(seed)
+  today = company.states[15 + rng.below(15)].date
+  with_example(() => {
+    for file in ["jobs.csv", "chart.csv"] {
+      for slip in Slip.all {
+        var files = files_of(company)
+        files[file] = with_slip(files[file], slip, edit rng)
+        printed = run_on_files(files, "--max-gap {company.max_gap} --as-of {today}")
+        expected = Referee(files["chart.csv"], files["jobs.csv"], company.max_gap, today)
+        if expected.fault() is some(fault) {
+          expect refused_lines(printed, fault.file).all(line => fault.lines.has(line))
+        } else {
+          expect printed.exit_code == 0 and printed.stderr == ""
+          total = model.printed_tables(printed.stdout).headcount.values()[0].words().list()
+          closing = total[total.size - 3]
+          expect closing == "{expected.whereabouts(today).size}"
+        }
+      }
+    }
+  })
+}
+
+test "every malformed row is named, even one that's still to come" (seed: u32) with scenarios {
+  company = simulate_company(seed)
+  var rng = random.new(seed)
+  with_example(() => {
+    for file in ["jobs.csv", "chart.csv"] {
+      var files = files_of(company)
+      (spoiled, lines) = with_malformed_rows(files[file], edit rng)
+      files[file] = spoiled
+      expect refused_lines(run_on_files(files, "--as-of 2025-01-01"), file) == lines
     }
   })
 }

@@ -28,15 +28,22 @@ pub fn Referee.new(chart_file: Str, jobs_file: Str, max_gap: Int, today: Date) -
     jobs.push(JobRow { line: at + 2, employee, unit, start: date_of(start), end: Date.parse(end) })
   }
 
-  Referee { chart: chart.filter(row => row.date <= today), jobs, max_gap, today }
+  Referee { chart, jobs, max_gap, today }
 }
 
 pub fn date_of(text: Str) -> Date { Date.parse(text) else panic("it's well formed") }
 
 // Returns none if the records have to be accepted.
 pub fn Referee.fault(self) -> Fault? {
+  // This one is a mistake even if it's still to come.
+  absurd = @chart.filter(row => row.into == [row.unit])
+  if not absurd.is_empty() {
+    return Fault { file: "chart.csv", lines: absurd.map(row => row.line) }
+  }
+
   var parents = Parents()
   for date in Set.of(@chart.map(row => row.date)).keys().sorted() {
+    if date > @today { break }
     same_day = @chart.filter(row => row.date == date)
     after = parents_after(parents, same_day)
     var wrong = same_day.filter(row => not @is_allowed(row, parents, after))
