@@ -47,3 +47,24 @@ test "every invalid row is reported" {
     "9: a split needs two or more different units to go into, as in A;B",
   ]
 }
+
+test "each kind of edit refuses every cell that it doesn't use" {
+  rows: List<Text> = [
+    "open,A,Alpha,,B",
+    "rename,A,Alpha,B,",
+    "rename,A,Alpha,,B",
+    "move,A,Alpha,,",
+    "move,A,,,B",
+    "merge,A,Alpha,,B",
+    "merge,A,,B,B",
+    "split,A,Alpha,,B;C",
+    "split,A,,B,B;C",
+    "close,A,Alpha,,",
+    "close,A,,B,",
+    "close,A,,,B",
+  ]
+  for row in rows {
+    found = problems(() => { _ = read_edits("{chart_header}2025-01-01,{row}") })
+    expect found.size == 1 and found[0].contains("column has to be empty")
+  }
+}
