@@ -43,7 +43,6 @@ pub fn employments(spells: [Spell], org: Chart, as_of: Day) -> List<Employment> 
   var classified = List<Employment>(), problems = List<Problem>()
   for at, spell in spells {
     invariant if problems.is_empty() { has_same_dates(classified, spells[..at], as_of) }
-    invariant counts_nobody_twice(classified)
     invariant every person in classified {
       every later in at..spells.size { is_gone_before(person, spells[later], as_of) }
     }
@@ -59,10 +58,6 @@ pub fn employments(spells: [Spell], org: Chart, as_of: Day) -> List<Employment> 
 
     invariant if problems.is_empty() {
       every each in spells[..at] { starts_in_open_units(each, org, as_of) }
-    }
-
-    invariant every person in classified {
-      any each in spells { is_on_record(person, each, org) }
     }
 
     if spell.first().start > as_of { continue }

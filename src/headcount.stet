@@ -176,6 +176,7 @@ fn count_moves(
 
   var tally = Tally.new()
   for done, person in staff {
+    // The tally has the people who are done, and the inner loop adds the next one move by move.
     invariant every row: Int {
       tally.at(row) == all_crossings(staff[..done], view, period, row, cause, direction)
     }
