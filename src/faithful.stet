@@ -33,8 +33,10 @@ spec fn is_gone_before(person: Employment, spell: Spell, as_of: Day) -> Bool {
     or person.departure is some(gone) and gone <= spell.first().start
 }
 
+// This reads the jobs itself, so that it also checks `Spell.end` and `departure_by`.
 spec fn includes(spell: Spell, day: Int) -> Bool {
-  spell.first().start <= day and not (spell.end() is some(last) and last < day)
+  spell.jobs[0].start <= day
+    and not (spell.jobs[spell.jobs.size - 1].end is some(last) and last < day)
 }
 
 spec fn starts_in_open_units(spell: Spell, org: Chart, as_of: Day) -> Bool {
