@@ -13,6 +13,8 @@ SPEC.md is a short brief. These were decided without the owner.
   to permanent, doesn't restart it.
 - **Is a weekend between two jobs a departure?** Yes, as is any day that no record covers, unless
   `--max-gap` allows it.
+- **Can a job that starts after today bridge a gap?** Yes. With `--max-gap 2`, someone who is between a
+  Friday's job and a Monday's is still employed as of the Saturday, provided that the file has Monday's.
 
 ## Rules that must always hold
 1. On every row, opening headcount plus arrivals minus departures equals closing headcount.
@@ -38,6 +40,9 @@ SPEC.md is a short brief. These were decided without the owner.
 - A unit that's split or closed must have no subunits left. One that merges into its own subunit needs
   that subunit moved out by the same day.
 - A cell that a chart change doesn't use has to be empty.
+- A refusal may not list every mistake. It has all of one file's malformed rows (up to any that breaks the
+  CSV format), or the chart's first contradiction, or each job that overlaps the one just before it, or
+  each spell's first conflict with the chart.
 - Rows dated after today are checked for their form, and jobs for overlaps, but not against the chart.
 - A departure on the day of a reorganization belongs to the old chart, and a hire or a transfer to the new.
 - Under today's chart, a unit that lives on after a split keeps its whole past, and a split unit whose

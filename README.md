@@ -98,23 +98,44 @@ it joined. A unit that was split or closed keeps a row of its own. Under **the c
 team that moved is shown under each of its parents, for the time that it spent there.
 
 ## What's proved, and what's tested
-These are proved of the counting, for any classified history and any tree of rows:
+The proofs start from the rows of the jobs file once they've been parsed, and stop at the figures, before
+they're printed. They don't rule out a crash.
+
+**Proved of the job records,** in any order and with any `--max-gap`:
+- Joining them into spells of employment is refused just when someone has two jobs at once, and each line
+  that's named is one of those jobs. Otherwise each record is in exactly one spell.
+- A person's spell ends at each gap longer than `--max-gap`, and nowhere else between their jobs. Their
+  first spell is a hire, and the others are rehires.
+
+**Proved of the changes,** whenever the records and the chart are accepted together:
+- No chart can add, drop or redate a hire, a rehire or a departure.
+- On each day up to today, as many people are employed as have a spell that day, and nobody counts twice.
+- Every job that has begun started in a unit that was open that day.
+- Each hire, transfer and conversion has a job record that starts on its day, and a hire or a transfer
+  leads to the unit that the record names. So the chart alone never makes one.
+
+**Proved of the counting,** for any classified history and any tree of rows:
 - On every row, opening headcount plus arrivals minus departures equals closing headcount. Both ends
   are counts of the people who were in the row on those days, and neither is derived from the other.
-- A transfer or a reorganization is an arrival or a departure only for rows that hold one end of the
-  move and not the other.
-- The whole organization's opening and closing headcount, hires, rehires and departures depend only on
-  who was employed when. Once the job records are joined into unbroken spells, a chart may be refused,
-  but it can't add, drop or redate a hire or a departure.
+- On every row, each headcount column and Left in first year count exactly what "Reading the report"
+  says. A move is an arrival or a departure only for rows that hold one end of it and not the other, and
+  goes in the column for its cause and direction.
 - A milestone counts exactly the starters for whom its day has come, whether or not they have left, and
-  counts as retained those employed on that day. No milestone comes sooner than 30 days.
+  counts as retained those employed on that day. That day is 30 days, 90 days, 6 calendar months (181 to
+  184 days) or 12 calendar months (365 or 366 days) after the start.
+- None of the whole organization's counts, in either table, depends on which chart is chosen.
 
-These are only tested: reading and refusing the files, joining jobs into spells, finding each person's
-moves and telling transfers from reorganizations, choosing the rows for each chart, the exact day of
-each milestone, the columns Transfer within, Conversions and Left in first year, and the printing. So are
-the small date rules that the proofs share with the code, such as that a departure is dated the day
-after the last one worked. Beside the examples, the printed report is compared with a slow, separate
-model on random companies.
+**Checked on every run:** that a person's moves are in order, and fall within their employment.
 
-That a person's moves are in order, and fall within their employment, is checked on every run.
+**Only tested:**
+- Parsing the files and the options, building the chart, and which records are refused for contradicting
+  it. That includes accepting valid ones, and never leaving someone in a unit that has ended. A separate
+  referee judges pairs of edits to a small chart, pairs of jobs around an edit, and random companies
+  with a mistake put in. The program has to refuse the same ones, and name only lines that are at fault.
+- That no move or conversion is missed or made up from a job record, where a reorganization takes people,
+  and whether a new job on the day of one is a transfer.
+- Which rows each chart has, which units they hold and what they're called, and the printing. Beside the
+  examples, the printed report is compared with a slow, separate model on random companies, whose units
+  are renamed and share names, and whose jobs have gaps for `--max-gap` to bridge.
+
 test/large.py runs 600,000 job records in 5,000 teams, for which a report takes about a second and 250 MB.
