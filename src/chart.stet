@@ -65,7 +65,11 @@ pub fn Chart.path(self, id: PlaceId) -> Text {
   upward.reversed().join("/")
 }
 
-pub fn Unit.is_open_on(self, day: Day) -> Bool { @opened <= day and not @has_ended_by(day) }
+pub fn Unit.is_open_on(self, day: Day) -> Bool {
+  claim result == if @ending is some(ending) { @opened <= day < ending.day } else { @opened <= day }
+
+  @opened <= day and not @has_ended_by(day)
+}
 
 pub fn Unit.has_ended_by(self, day: Day) -> Bool { @ending is some(ending) and ending.day <= day }
 
