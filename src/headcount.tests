@@ -49,6 +49,16 @@ test "a team that changes parent is neither hired nor lost" {
   ]
 }
 
+test "someone who stays behind as their team moves away never leaves its parent" {
+  rows = "ann,WEB,staff,2024-01-01,\nann,APP,staff,2025-06-01,"
+  expect rows_of("2025-06-01,move,WEB,,OPS,", rows) == [
+    "APP: transfers in 1, closing 1",
+    "ENG: opening 1, closing 1, within 1",
+    "WEB: opening 1, transfers out 1",
+    "all: opening 1, closing 1, within 1",
+  ]
+}
+
 test "hires, rehires, departures and conversions count at every level" {
   rows = """
     ann,WEB,intern,2025-02-01,
