@@ -1,0 +1,111 @@
+// Transfers someone on the day of a reorganization, and judges each unit's figures only by where
+// the person was on that day and on the day before. It doesn't know which steps the program takes.
+import random
+import ./chart { Chart }
+import ./days { Period }
+import ./headcount
+import ./samples { chart_with, day, staff_of }
+import ./views
+
+const eve = "2025-05-31"
+const today = "2025-06-01"
+
+// The sample's units, and one more level below WEB. NEW may open today.
+const deeper = "2020-01-01,open,UI,Interface,WEB,"
+const codes: List<Text> = ["ENG", "WEB", "UI", "APP", "OPS", "HELP", "NEW"]
+
+// Lists the edits that can change who is under which unit.
+fn possible_edits() -> List<Text> {
+  var rows = List<Text>()
+  for unit in codes {
+    for other in codes.filter(code => code != unit) + [""] {
+      if unit == "NEW" {
+        rows.push("{today},open,NEW,New,{other},")
+      } else {
+        rows.push("{today},move,{unit},,{other},")
+        if other != "" { rows.push("{today},merge,{unit},,,{other}") }
+      }
+    }
+  }
+
+  rows
+}
+
+// Lists the units that hold this one, from the top down to itself. It's empty unless it's open.
+fn line_of(org: Chart, code: Str, date: Str) -> List<Text> {
+  unit = org.units[org.find(code) else return []]
+  if not unit.is_open_on(day(date)) { return [] }
+  org.path(unit.place_on(day(date))).split('/').map(each => copy each)
+}
+
+// Says whether a team is below a unit on both days, with the same units in between.
+fn stays_put_below(org: Chart, team: Str, code: Text) -> Bool {
+  before = line_of(org, team, eve)
+  after = line_of(org, team, today)
+  before.find(code) is some(i) and after.find(code) is some(j) and before[i..] == after[j..]
+}
+
+// Returns whether the edits were accepted.
+fn judge(edits: [Text]) -> Bool {
+  org = chart_with("{deeper}\n{edits.join("\n")}") catch _ { return false }
+  for from in codes.filter(code => line_of(org, code, eve) != []) {
+    for to in codes.filter(code => line_of(org, code, today) != []) { judge_job(org, from, to) }
+  }
+
+  true
+}
+
+fn judge_job(org: Chart, from: Str, to: Str) {
+  period = Period { from: day(today), to: day(today) }
+  view = views.chart_of_the_time(org, period)
+  staff = staff_of(org, "ann,{from},staff,{eve},\nann,{to},staff,{today},")
+  figures = headcount.count(staff, view, period)
+  before = line_of(org, from, eve)
+  after = line_of(org, to, today)
+  keeps_ranks = before.filter(code => after.has(code)) == after.filter(code => before.has(code))
+
+  for code in codes {
+    var transfers = 0, crossings = 0
+    for row, label in view.labels {
+      if label.code != code { continue }
+      transferred = figures.transfers_in.at(row) + figures.transfers_out.at(row)
+      transfers += transferred
+      crossings += transferred + figures.reorganized_in.at(row) + figures.reorganized_out.at(row)
+    }
+
+    // A unit that moves has two rows, and its people go from one to the other.
+    has_moved = line_of(org, code, eve) != line_of(org, code, today)
+    match (before.has(code), after.has(code)) {
+      (false, false) => expect crossings == 0
+      (true, true) if not has_moved => expect crossings == 0
+      (true, true) => {
+        expect crossings == 2
+
+        // If both teams are rearranged too, neither chart may have the two of them inside it.
+        if keeps_ranks and (stays_put_below(org, from, code) or stays_put_below(org, to, code)) {
+          expect transfers == 0
+        }
+      }
+      // They may go from one of its rows to the other, just before leaving or just after joining.
+      else => expect crossings == 1 or crossings == 3 and has_moved
+    }
+  }
+}
+
+test "a unit only gains or loses someone who really came or went, after any two edits" {
+  choices = possible_edits()
+  first = each(0..choices.size)
+  _ = judge([choices[first]])
+  for second in choices[first + 1..] { _ = judge([choices[first], second]) }
+}
+
+test "a unit only gains or loses someone who really came or went, after many edits" (seed: u32) {
+  choices = possible_edits()
+  var rng = random.new(seed), edits = List<Text>()
+  for _ in 0..20 {
+    attempt = edits + [choices[rng.below(choices.size)]]
+    if judge(attempt) { edits = attempt }
+  }
+
+  expect not edits.is_empty()
+}
