@@ -15,10 +15,14 @@ SPEC.md is a short brief. These were decided without the owner.
   `--max-gap` allows it.
 - **Can a job that starts after today bridge a gap?** Yes. With `--max-gap 2`, someone who is between a
   Friday's job and a Monday's is still employed as of the Saturday, provided that the file has Monday's.
+- **What if a transfer's two teams and their parent are all rearranged that day?** Neither chart may have both
+  teams inside the parent. Under `--chart then`, the person leaves the parent's old row and joins its new one,
+  like their colleagues, but in the Transfer columns. The alternative is the Reorg columns for those rows.
 
 ## Rules that must always hold
 1. On every row, opening headcount plus arrivals minus departures equals closing headcount.
-2. A move between two teams is neither an arrival nor a departure for a unit that holds both.
+2. A move between two teams is neither an arrival nor a departure for a unit that holds both. A unit
+   that stays in place never gains or loses someone who is in it on both days, or on neither.
 3. A reorganization never shows up as a hire or a departure.
 4. A recent hire is left out of every milestone that they haven't had time to reach, even if they
    have already left.
@@ -44,7 +48,10 @@ SPEC.md is a short brief. These were decided without the owner.
   CSV format), or the chart's first contradiction, or each job that overlaps the one just before it, or
   each spell's first conflict with the chart.
 - Rows dated after today are checked for their form, and jobs for overlaps, but not against the chart.
-- A departure on the day of a reorganization belongs to the old chart, and a hire or a transfer to the new.
+- A departure on the day of a reorganization belongs to the old chart, and a hire to the new.
+- A transfer that day belongs to the new chart too, unless that would take the person through a unit they're
+  in on neither day, or out of one they're in on both. Then it belongs to the old chart, or if that would do
+  the same, it goes straight from their place in the one to their place in the other.
 - Under today's chart, a unit that lives on after a split keeps its whole past, and a split unit whose
   successors have all merged is part of the unit that they became.
 - A milestone that falls on a day its month lacks, such as February 30, is that month's last day.

@@ -54,15 +54,20 @@ pub spec fn Chart.is_place_of(self, place: PlaceId, code: Str) -> Bool {
 
 pub fn Chart.find(self, code: Str) -> UnitId? { @by_code.get(code) }
 
-// Writes a place as the codes of its units, as in ENG/WEB.
-pub fn Chart.path(self, id: PlaceId) -> Text {
-  var upward = List<Str>(), next: PlaceId? = id
+// Lists the units that hold a place, from the top down to its own.
+pub fn Chart.lineage(self, id: PlaceId) -> List<UnitId> {
+  var upward = List<UnitId>(), next: PlaceId? = id
   while next is some(place) {
-    upward.push(@units[@places[place].unit].code)
+    upward.push(@places[place].unit)
     next = @places[place].parent
   }
 
-  upward.reversed().join("/")
+  upward.reversed()
+}
+
+// Writes a place as the codes of its units, as in ENG/WEB.
+pub fn Chart.path(self, id: PlaceId) -> Text {
+  @lineage(id).map(unit => @units[unit].code[..]).join("/")
 }
 
 pub fn Unit.is_open_on(self, day: Day) -> Bool {

@@ -160,9 +160,34 @@ fn Trail.start_job(edit self, org: Chart, job: Job) {
   }
 
   // If a unit above both teams moves on the same day, that part of the way is its doing, and
-  // mustn't count as a transfer out of it.
-  @go(day, :reorganization, org.units[from].place_on(day))
-  @go(day, :transfer, org.units[to].place_on(day))
+  // mustn't count as a transfer out of it. So the transfer is made within the new chart, or else
+  // within the old one, provided that this takes the person on no detour.
+  destination = org.units[to].place_on(day)
+  with_old_team = org.units[from].place_on(day)
+  with_new_team = if org.units[to].opened < day {
+    org.units[to].place_on(day - 1)
+  } else {
+    destination
+  }
+
+  if is_on_the_way(org, @place, with_old_team, destination) {
+    @go(day, :reorganization, with_old_team)
+    @go(day, :transfer, destination)
+  } else if is_on_the_way(org, @place, with_new_team, destination) {
+    @go(day, :transfer, with_new_team)
+    @go(day, :reorganization, destination)
+  } else {
+    @go(day, :transfer, destination)
+  }
+}
+
+// Says whether a stop is inside every unit that holds both ends, and none that holds neither.
+fn is_on_the_way(org: Chart, origin: PlaceId, stop: PlaceId, destination: PlaceId) -> Bool {
+  before = org.lineage(origin)
+  between = org.lineage(stop)
+  after = org.lineage(destination)
+  before.all(unit => between.has(unit) or not after.has(unit))
+    and between.all(unit => before.has(unit) or after.has(unit))
 }
 
 // Says whether the chart sends people from one unit to another on this day.

@@ -51,6 +51,18 @@ test "a transfer on the day that the common parent moves stays inside that paren
     == ["2025-06-01 reorganization OPS/ENG/WEB", "2025-06-01 transfer OPS/ENG/APP"]
 }
 
+test "a transfer doesn't follow the old team anywhere that the person never goes" {
+  expect moves_of("2025-06-01,move,WEB,,OPS,", "ann,APP,staff,2025-06-01,")
+    == ["2025-06-01 transfer ENG/APP"]
+  expect moves_of("2025-06-01,move,WEB,,HELP,", "ann,OPS,staff,2025-06-01,")
+    == ["2025-06-01 transfer OPS"]
+}
+
+test "if the common parent moves without the old team, the transfer comes first" {
+  expect moves_of("2025-06-01,move,ENG,,OPS,\n2025-06-01,move,WEB,,,", "ann,APP,staff,2025-06-01,")
+    == ["2025-06-01 transfer ENG/APP", "2025-06-01 reorganization OPS/ENG/APP"]
+}
+
 test "another type of job is a conversion, unless it's a rehire or only differs in case" {
   rows = """
     ann,WEB,intern,2025-01-01,

@@ -159,8 +159,7 @@ fn Company.work(edit self, name: Str, spin_offs: [(Text, Text)]) {
   if sent_to.has(next) {
     @note("reorganization", before.route, route)
   } else {
-    @note("reorganization", before.route, @now.route(code))
-    @note("transfer", @now.route(code), route)
+    @transfer(before.route, route)
   }
 
   job_type = if @rng.below(5) == 0 { "type {@rng.below(2)}" } else { before.job_type }
@@ -175,6 +174,25 @@ fn Company.work(edit self, name: Str, spin_offs: [(Text, Text)]) {
   }
 
   @start_job(name, next, job_type)
+}
+
+// It's made under today's chart, or else yesterday's, or else from the one to the other.
+fn Company.transfer(edit self, from: Route, to: Route) {
+  yesterday = @states[@states.size - 1]
+  old_team = from[from.size - 1]
+  new_team = to[to.size - 1]
+  var ends: List<(Route, Route)> = [(@now.route(old_team), to)]
+  if yesterday.teams.has(new_team) { ends.push((from, yesterday.route(new_team))) }
+
+  shared = Set.of(from).intersection(Set.of(to))
+  either = Set.of(from + to)
+  (left, joined) = ends.first_where(
+    ((a, b)) => [Set.of(a), Set.of(b)].all(end => end.has_all(shared) and either.has_all(end))
+  ) else (from, to)
+
+  @note("reorganization", from, left)
+  @note("transfer", left, joined)
+  @note("reorganization", joined, to)
 }
 
 fn Company.start_job(edit self, name: Str, code: Str, job_type: Str) {
