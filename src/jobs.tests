@@ -55,6 +55,16 @@ test "a spreadsheet's habits are accepted" {
   expect spell.first().unit == "A" and spell.first().employee == "7" and spell.end() is none
 }
 
+test "columns that aren't used may share a name" {
+  text = "Note,employee,unit,type,start,end,{each("Note", "note")}\nx,ann,A,staff,2025-01-01,,y"
+  expect problems_of(text) == []
+}
+
+test "a blank line is skipped, however many cells it has" {
+  blank = each(" ", ",", ",,,,", ",,,,,,")
+  expect problems_of("{blank}\n{jobs_header}ann,A,staff,2025-01-01,\n{blank}\n") == []
+}
+
 test "nobody has two jobs at once" {
   expect problems_of("{jobs_header}ann,A,staff,2025-01-01,2025-02-01\nann,B,staff,2025-02-01,")
     == ["3: ann still has the job on line 2 on 2025-02-01"]
