@@ -5,7 +5,7 @@ import ./company { Company, later, simulate_company }
 import ./model
 import ./referee { Referee }
 import ./samples { chart_header, jobs_header }
-import ./slips { Slip, with_malformed_rows, with_slip }
+import ./slips { Slip, with_clutter, with_malformed_rows, with_slip }
 
 const example_jobs: [u8] = embed "../example/jobs.csv"
 const example_chart: [u8] = embed "../example/chart.csv"
@@ -180,6 +180,18 @@ test "the order of the rows in the files changes nothing in the report" (seed: u
       options = "--from 2024-01-01 --as-of 2026-01-01 --chart {which}"
       expect run_on(company, options, order: 1) == run_on(company, options, order: 2)
     }
+  })
+}
+
+test "other columns, their order and blank lines change nothing" (seed: u32) with scenarios {
+  company = simulate_company(seed)
+  var rng = random.new(seed), files = files_of(company)
+  for _, edit text in files { text = with_clutter(text, edit rng) }
+  options = "--max-gap {company.max_gap} --changes --from 2024-01-01 --as-of 2035-01-01"
+  with_example(() => {
+    tidy = run_on_files(files_of(company), options)
+    expect tidy.exit_code == 0
+    expect run_on_files(files, options) == tidy
   })
 }
 

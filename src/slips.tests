@@ -1,4 +1,4 @@
-// Makes the mistakes that a clerk might, in a random company's files.
+// Makes the mistakes and the mess that a clerk might, in a random company's files.
 import random { Rng }
 import time { Date }
 import ./company { later }
@@ -47,6 +47,28 @@ pub fn with_malformed_rows(file: Str, edit rng: Rng) -> (Text, List<Int>) {
   }
 
   (text_of(rows), lines)
+}
+
+// Makes the changes that an export might, none of which alters a record: it adds columns and blank
+// lines, and puts the columns in another order.
+pub fn with_clutter(file: Str, edit rng: Rng) -> Text {
+  var rows = cells_of(file)
+  for _ in 0..rng.below(5) {
+    for at, edit row in rows {
+      choices = if at == 0 { ["Note", "note", "", " "] } else { ["", "U1", "2024-01-01", `"a,""b"`] }
+      row.push(choices[rng.below(4)])
+    }
+  }
+
+  var order = List.filled_by(rows[0].size, at => at)
+  rng.shuffle(edit order)
+  for edit row in rows { row = order.map(at => row[at]) }
+  for _ in 0..rng.below(4) {
+    blank = List.filled(1 + rng.below(12), copy ["", " ", "\t"][rng.below(3)])
+    rows.insert([0, rng.below(rows.size), rows.size][rng.below(3)], blank)
+  }
+
+  text_of(rows)
 }
 
 fn date_columns(row: [Text]) -> List<Int> {
