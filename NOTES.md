@@ -32,6 +32,8 @@ SPEC.md is a short brief. These were decided without the owner.
 
 ## Other rules
 - Employee ids and unit codes are compared exactly, apart from spaces around them. Job types ignore case.
+- A line with only spaces and commas is skipped. Every other row needs as many cells as the header, and a
+  column that's used can't be there twice.
 - A person has one job at a time, so overlapping or repeated records are refused.
 - A job can only start in a unit that's open that day, even if the unit has just been merged away.
 - A job that changes both unit and type is a move and a conversion. A rehire is never a conversion.
@@ -44,9 +46,9 @@ SPEC.md is a short brief. These were decided without the owner.
 - A unit that's split or closed must have no subunits left. One that merges into its own subunit needs
   that subunit moved out by the same day.
 - A cell that a chart change doesn't use has to be empty.
-- A refusal may not list every mistake. It has all of one file's malformed rows (up to any that breaks the
-  CSV format), or the chart's first contradiction, or each job that overlaps the one just before it, or
-  each spell's first conflict with the chart.
+- A refusal may not list every mistake. It has all of one file's malformed rows (up to any with a stray
+  quote or carriage return), or the chart's first contradiction, or each job that overlaps the one just
+  before it, or each spell's first conflict with the chart.
 - Rows dated after today are checked for their form, and jobs for overlaps, but not against the chart.
 - A departure on the day of a reorganization belongs to the old chart, and a hire to the new.
 - A transfer that day belongs to the new chart too, unless that would take the person through a unit they're

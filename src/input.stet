@@ -15,14 +15,15 @@ pub fn reject_if_any(problems: [Problem]) {
   }
 }
 
-pub type Row { reader: read csv.Reader }
+pub type Row { reader: read csv.Reader, header: [Text] }
 
 pub fn Row.line(self) -> Int { @reader.line }
 
 pub fn Row.problem(self, message: Str) -> Problem { Problem { line: @line(), message } }
 
 pub fn Row.cell(self, column: Str) -> Str {
-  unicode.trim(@reader.get(column) else panic("read_rows checks the header"))
+  at = @header.find_where(name => name == column) else panic("read_rows checks the header")
+  unicode.trim(@reader.row[at])
 }
 
 pub fn Row.required(self, column: Str) -> Str {
@@ -44,10 +45,17 @@ pub fn read_rows<T: Owned>(
 ) -> List<T> {
   var items = List<T>(), problems = List<Problem>()
   {
-    var reader = open_reader(text, columns)
-    while reader.next() {
-      if reader.row.all(cell => unicode.trim(cell).is_empty()) { continue }
-      item = parse(Row { reader }) catch problem {
+    // csv.named_reader would refuse a repeated name that isn't used, and a short blank line.
+    var reader = csv.reader(text, ',')
+    header = read_header(edit reader, columns)
+    while next_row(edit reader) {
+      row = Row { reader, header }
+      if reader.row.size != header.size {
+        problems.push(row.problem("a row has a different number of cells than the header"))
+        continue
+      }
+
+      item = parse(row) catch problem {
         problems.push(problem)
         continue
       }
@@ -62,14 +70,39 @@ pub fn read_rows<T: Owned>(
   items
 }
 
-fn open_reader(text: Str, columns: [Str]) -> csv.Reader {
-  var reader = csv.named_reader(text, ',')
-  reader.rename_columns(name => unicode.trim(name).lower_ascii())
-  missing = columns.filter(column => not reader.names.any(name => name == column))
-  if not missing.is_empty() {
-    message = "the header has no column for {missing.join(", ")}"
-    fail Rejected { problems: [Problem { line: reader.line, message }] }
+// Goes on to the next row that isn't blank. Returns false if there's none.
+fn next_row(edit reader: csv.Reader) -> Bool {
+  while reader.next() {
+    if reader.row.any(cell => not unicode.trim(cell).is_empty()) { return true }
   }
 
-  reader
+  false
+}
+
+// Returns the names of all the columns, among which each of `columns` has to be just once.
+fn read_header(edit reader: csv.Reader, columns: [Str]) -> List<Text> {
+  header: List<Text> = if next_row(edit reader) {
+    reader.row.map(name => unicode.trim(name).lower_ascii())
+  } else {
+    []
+  }
+
+  var problems = List<Problem>()
+  missing = columns.filter(column => not header.any(name => name == column))
+  if not missing.is_empty() {
+    message = "the header has no column for {missing.join(", ")}"
+    problems.push(Problem { line: reader.line, message })
+  }
+
+  for column in columns {
+    if header.count(name => name == column) > 1 {
+      problems.push(Problem {
+        line: reader.line,
+        message: "the header has more than one {column} column",
+      })
+    }
+  }
+
+  reject_if_any(problems)
+  header
 }

@@ -93,3 +93,20 @@ test "the header has to name every column" {
   expect problems_of("employee,unit,start\n") == ["1: the header has no column for type, end"]
   expect problems_of("") == ["1: the header has no column for employee, unit, type, start, end"]
 }
+
+test "a column that's used can't be there twice" {
+  expect problems_of("employee,unit,type,start,end,{each("start", " Start")}\n")
+    == ["1: the header has more than one start column"]
+}
+
+test "a row of the wrong length doesn't hide later mistakes, but a stray quote does" {
+  rows = """
+    ann,A,staff
+    Li, Bo,A,staff,2025-01-01,
+    cy,A,,2025-01-01,
+    di,A,st"aff,2025-01-01,
+    ed,A,,2025-01-01,
+    """
+  found = problems_of("{jobs_header}{rows}")
+  expect found.map(problem => copy problem.cut(':').0) == ["2", "3", "4", "5"]
+}

@@ -55,7 +55,12 @@ pub fn with_clutter(file: Str, edit rng: Rng) -> Text {
   var rows = cells_of(file)
   for _ in 0..rng.below(5) {
     for at, edit row in rows {
-      choices = if at == 0 { ["Note", "note", "", " "] } else { ["", "U1", "2024-01-01", `"a,""b"`] }
+      choices = if at == 0 {
+        ["Note", "note", "", " "]
+      } else {
+        ["", "U1", "2024-01-01", `"a,""b"`]
+      }
+
       row.push(choices[rng.below(4)])
     }
   }
