@@ -17,6 +17,19 @@ pub type Report {
 }
 
 pub fn Report.new(staff: [Employment], take view: View, period: Period, today: Day) -> Report {
+  // The figures that the table's columns pick out balance, on every row.
+  claim every row: Int {
+    figure(result.movements, :opening, row)
+        + figure(result.movements, :hires, row)
+        + figure(result.movements, :rehires, row)
+        + figure(result.movements, :transfers_in, row)
+        + figure(result.movements, :reorganized_in, row)
+        - figure(result.movements, :departures, row)
+        - figure(result.movements, :transfers_out, row)
+        - figure(result.movements, :reorganized_out, row)
+      == figure(result.movements, :closing, row)
+  }
+
   // No total in either table depends on the view, so choosing the other chart can't change one.
   claim every column: Column {
     figure(result.movements, column, tree.root) == total(staff, period, column)

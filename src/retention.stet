@@ -160,6 +160,10 @@ pub fn percent(retained: Int, eligible: Int) -> Int {
   require 0 <= retained <= eligible, eligible > 0
   claim (result == 100) == (retained == eligible) and (result == 0) == (retained == 0)
 
+  // It's within half a point, unless it had to be kept from 0 or 100.
+  claim 2 * (100 * retained - result * eligible) <= eligible or result == 99
+  claim 2 * (result * eligible - 100 * retained) <= eligible or result == 1
+
   nearest = (200 * retained + eligible) / (2 * eligible)
   if 0 < retained < eligible { nearest.clamp(1, 99) } else { nearest }
 }
