@@ -15,6 +15,12 @@ SPEC.md is a short brief. These were decided without the owner.
   `--max-gap` allows it.
 - **Can a job that starts after today bridge a gap?** Yes. With `--max-gap 2`, someone who is between a
   Friday's job and a Monday's is still employed as of the Saturday, provided that the file has Monday's.
+  Monday's unit isn't checked yet. The alternative is to ignore later jobs, and show a departure until Monday.
+- **What if a unit splits or closes inside a bridged gap?** The gap is spent in the earlier job, so the records
+  are refused until the next job starts on that day. After a spin-off they're accepted, but as a transfer.
+  The alternative is to take the next job as having begun on that day, and so as a reorganization.
+- **Has someone who works from January 1 through December 31 stayed a year?** No, since they have to be
+  employed on the anniversary. So every one-year contract that isn't renewed counts as Left in first year.
 - **What if a transfer's two teams and their parent are all rearranged that day?** Neither chart may have both
   teams inside the parent. Under `--chart then`, the person leaves the parent's old row and joins its new one,
   like their colleagues, but in the Transfer columns. The alternative is the Reorg columns for those rows.
@@ -38,7 +44,6 @@ SPEC.md is a short brief. These were decided without the owner.
 - A job can only start in a unit that's open that day, even if the unit has just been merged away.
 - A job that changes both unit and type is a move and a conversion. A rehire is never a conversion.
 - A job record that catches up with an earlier merger changes nothing.
-- A bridged gap is spent in the earlier job, so it's refused if that unit splits or closes inside it.
 - A unit's code is never used again after the unit ends.
 - One day's chart changes take effect together, and the units they name as a parent or in `into` have to
   be open afterward. A unit may be renamed, moved and spin others off on one day, but can't do anything

@@ -45,7 +45,7 @@ the chart of the time, and the changes behind them:
 | `--chart today`, `--chart then` | Report under today's chart, or the chart of the time. | `today` |
 | `--from DATE` | The period's first day. | January 1 of the year before `--to` |
 | `--to DATE` | The period's last day, which can't be after today. | today |
-| `--as-of DATE` | Take this date to be today. Nothing later is counted. | the computer's date |
+| `--as-of DATE` | Take this date to be today. Nothing later is counted, though a later job can bridge a gap that has begun. | the computer's date |
 | `--max-gap DAYS` | Count up to this many days between two jobs as employed. 2 bridges a weekend. | 0 |
 | `--changes` | List each change in the period and its kind, in place of the report. | |
 
@@ -123,6 +123,7 @@ they're printed. They don't rule out a crash.
 - A milestone counts exactly the starters for whom its day has come, whether or not they have left, and
   counts as retained those employed on that day. That day is 30 days, 90 days, 6 calendar months (181 to
   184 days) or 12 calendar months (365 or 366 days) after the start.
+- A percentage is rounded to the nearest, except that 100% always means everyone, and 0% nobody.
 - None of the whole organization's counts, in either table, depends on which chart is chosen.
 
 **Checked on every run:** that a person's moves are in order, and fall within their employment.
@@ -134,7 +135,10 @@ they're printed. They don't rule out a crash.
   with a mistake put in. The program has to refuse the same ones, and name only lines that are at fault.
 - That no move or conversion is missed or made up from a job record, where a reorganization takes people,
   and whether a new job on the day of one is a transfer.
-- Which rows each chart has, which units they hold and what they're called, and the printing. Beside the
+- That such a transfer makes no detour. It may be recorded as two moves, which the proofs count one at a time.
+  So each unit's arrivals and departures are also compared with who really came or went that day.
+- Which rows each chart has, which units they hold and what they're called, and the printing. That includes
+  which rows are left out, which heading each figure goes under, and adding up Started. Beside the
   examples, the printed report is compared with a slow, separate model on random companies, whose units
   are renamed and share names, and whose jobs have gaps for `--max-gap` to bridge.
 
