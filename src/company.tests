@@ -17,9 +17,11 @@ pub type Company {
   pub readonly events: List<Event> = [],
   pub readonly max_gap: Int,  // Its records are meant to be read with this --max-gap.
   chart_rows: List<Text> = [],
-  job_rows: Map<Text, List<Text>> = Map(),  // A person's last row lacks its end while they work.
-  last_change: Map<Text, Date> = Map(),     // When each person last began a job, or left.
+  job_rows: Map<Text, List<Text>> = Map(),     // A person's last row lacks its end while they work.
+  last_change: Map<Text, Date> = Map(),        // When each person last began a job, or left.
+  passed_up: Map<(Text, Text), Date> = Map(),  // When each last stayed out of a unit's spin-off.
   now: State,
+  days_to_next: Int = 1,  // Until the next day on which anything happens.
   rng: random.Rng,
 }
 
@@ -32,11 +34,12 @@ pub fn simulate_company(seed: u32) -> Company {
   var company = Company { max_gap, now: State { date: first }, rng }
   for _ in 0..4 { _ = company.open_team() }
   for _ in 0..30 {
+    company.days_to_next = [1, 1, 28, 29, 30, 60, 90][company.rng.below(7)]
     company.live_one_day()
-    gap = [1, 1, 28, 29, 30, 60, 90][company.rng.below(7)]
-    company.now.date = later(company.now.date, gap)
+    company.now.date = later(company.now.date, company.days_to_next)
   }
 
+  company.events.sort_by(event => event.date)
   company
 }
 
@@ -137,7 +140,7 @@ fn Company.hire(edit self, name: Str) {
   code = @any_team()
   @note(if @job_rows.has(name) { "rehire" } else { "hire" }, [], @now.route(code))
   @now.workers[name] = Worker { route: @now.route(code), job_type: "intern", started: @now.date }
-  @start_job(name, code, "intern")
+  @start_job(name, code, "intern", @now.date)
 }
 
 fn Company.work(edit self, name: Str, spin_offs: [(Text, Text)]) {
@@ -152,7 +155,8 @@ fn Company.work(edit self, name: Str, spin_offs: [(Text, Text)]) {
 
   code = before.route[before.route.size - 1]
   team = @now.teams[code]
-  var sent_to = team.heirs + spin_offs.filter(pair => pair.0 == code).map(pair => pair.1)
+  spun_off = spin_offs.filter(pair => pair.0 == code).map(pair => pair.1)
+  var sent_to = team.heirs + spun_off
   if team.is_open { sent_to.push(code) } else if sent_to.is_empty() { sent_to = @open_codes() }
   next = if @rng.below(4) == 0 { @any_team() } else { sent_to[@rng.below(sent_to.size)] }
   route = @now.route(next)
@@ -162,18 +166,31 @@ fn Company.work(edit self, name: Str, spin_offs: [(Text, Text)]) {
     @transfer(before.route, route)
   }
 
+  for other in spun_off {
+    if other != next { @passed_up[(name, other)] = @now.date }
+  }
+
+  // Where the chart takes someone, their next job may start after a gap that has today in it.
+  gap = [0, @max_gap / 2, @max_gap][@rng.below(3)]
+  delay = if sent_to.has(next) { min(@rng.below(gap + 1), @days_to_next - 1) } else { 0 }
+  start = later(@now.date, delay)
+
   job_type = if @rng.below(5) == 0 { "type {@rng.below(2)}" } else { before.job_type }
-  if job_type != before.job_type { @note("conversion", route, route) }
+  if job_type != before.job_type {
+    @events.push(Event { date: start, kind: "conversion", from: route, to: route })
+  }
+
   @now.workers[name] = Worker { ..before, route, job_type }
 
   needs_no_record = (next == code or team.heirs == [next]) and job_type == before.job_type
   if needs_no_record and @rng.below(3) > 0 { return }
-  if @rng.below(2) == 0 {
-    gap = [0, @max_gap / 2, @max_gap][@rng.below(3)]
-    @end_job(name, max(later(@now.date, -1 - gap), @last_change[name]))
+  if delay > 0 or @rng.below(2) == 0 {
+    // They were at work on the day of a spin-off that they stayed out of, or it'd have taken them.
+    earliest = max(@last_change[name], @passed_up.get((name, next)) else @last_change[name])
+    @end_job(name, max(later(start, -1 - gap), earliest))
   }
 
-  @start_job(name, next, job_type)
+  @start_job(name, next, job_type, start)
 }
 
 // It's made under today's chart, or else yesterday's, or else from the one to the other.
@@ -195,9 +212,9 @@ fn Company.transfer(edit self, from: Route, to: Route) {
   @note("reorganization", joined, to)
 }
 
-fn Company.start_job(edit self, name: Str, code: Str, job_type: Str) {
-  @job_rows.get_or_insert(name, []).push("{name},{code},{job_type},{@now.date},")
-  @last_change[name] = @now.date
+fn Company.start_job(edit self, name: Str, code: Str, job_type: Str, start: Date) {
+  @job_rows.get_or_insert(name, []).push("{name},{code},{job_type},{start},")
+  @last_change[name] = start
 }
 
 fn Company.end_job(edit self, name: Str, last_day: Date) {

@@ -130,31 +130,65 @@ fn Referee.starts_during_another(self, job: JobRow) -> Bool {
   })
 }
 
-fn Referee.ending_by(self, code: Str, date: Date) -> ChartRow? {
-  @chart.first_where(row => row.unit == code and row.ends_unit() and row.date <= date)
+fn Referee.is_open(self, code: Str, date: Date) -> Bool {
+  so_far = @chart.filter(row => row.unit == code and row.date <= date)
+  so_far.any(row => row.change == "open") and not so_far.any(row => row.ends_unit())
 }
 
-// Follows a unit's mergers. Returns none if they lead to a split or a closure.
-fn Referee.heir_on(self, code: Str, date: Date) -> Text? {
-  ending = @ending_by(code, date) else return code
-  if ending.change == "merge" { @heir_on(ending.into[0], date) } else { none }
+// Returns the job that the person goes on to without departing.
+fn Referee.next_job(self, job: JobRow) -> JobRow? {
+  following = @jobs.filter(other => other.employee == job.employee and other.start > job.start)
+  next = try following.min_by(other => other.start)
+  if job.end is some(end) and next.start > later(end, 1 + @max_gap) { none } else { next }
 }
 
 // Returns the last day up to today that's spent in this job, or in a bridged gap after it.
 fn Referee.last_day(self, job: JobRow) -> Date {
-  following = @jobs.filter(other => other.employee == job.employee and other.start > job.start)
-  var last = job.end else @today
-  if following.map(other => later(other.start, -1)).min() is some(eve) {
-    if job.end is none or eve <= later(last, @max_gap) { last = eve }
-  }
-
+  last = if @next_job(job) is some(next) { later(next.start, -1) } else { job.end else @today }
   min(last, @today)
 }
 
+fn ChartRow.sends_people_to(self, code: Text) -> Bool { @change == "close" or @into.has(code) }
+
+// Follows the holder of a job through the chart. Returns none if they're left in a unit that ends.
+fn Referee.unit_on(self, job: JobRow, date: Date) -> Text? {
+  var code = copy job.unit, since = job.start
+  for row in @chart.sorted_by(each => each.date) {
+    if row.unit != code or not since < row.date <= date { continue }
+    if row.change == "merge" {
+      (code, since) = (row.into[0], row.date)
+    } else if job.end is some(end)
+        and end < row.date
+        and @next_job(job) is some(next)
+        and row.sends_people_to(next.unit)
+        and @is_open(next.unit, row.date) {
+      (code, since) = (next.unit, row.date)
+    } else if row.ends_unit() {
+      return none
+    }
+  }
+
+  code
+}
+
 fn Referee.lacks_unit(self, job: JobRow) -> Bool {
-  not @chart.any(row => row.change == "open" and row.unit == job.unit and row.date <= job.start)
-    or @ending_by(job.unit, job.start) is not none
-    or @heir_on(job.unit, @last_day(job)) is none
+  not @is_open(job.unit, job.start) or @unit_on(job, @last_day(job)) is none
+}
+
+// Lists everyone who starts a job on a day in another unit, which the chart doesn't send them to.
+pub fn Referee.transferred_on(self, date: Date) -> List<Text> {
+  @jobs
+    .filter(job => {
+      @next_job(job) is some(next)
+        and next.start == date
+        and @unit_on(job, later(date, -1)) is some(code)
+        and code != next.unit
+        and not @chart.any(
+          row => row.date == date and row.unit == code and row.sends_people_to(next.unit)
+        )
+    })
+    .map(job => job.employee)
+    .sorted()
 }
 
 // Lists everyone who is employed on a day, as in "ann ENG/WEB". The records have to be valid.
@@ -167,7 +201,7 @@ pub fn Referee.whereabouts(self, date: Date) -> List<Text> {
   @jobs
     .filter(job => job.start <= date <= @last_day(job))
     .map(job => {
-      "{job.employee} {path(parents, @heir_on(job.unit, date) else panic("the records are valid"))}"
+      "{job.employee} {path(parents, @unit_on(job, date) else panic("the records are valid"))}"
     })
     .sorted()
 }

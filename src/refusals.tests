@@ -36,7 +36,7 @@ fn edits_to(unit: Str) -> List<Text> {
 }
 
 // The records have to be refused at a line that's at fault, or else put everyone in the right place
-// on every day. Returns whether they were accepted.
+// on every day, for the right cause. Returns whether they were accepted.
 fn judge(chart_rows: Str, job_rows: Str, max_gap: Size = 0, as_of: Str = "2025-06-06") -> Bool {
   chart_file = "{chart_header}{first_chart}\n{chart_rows}"
   jobs_file = "{jobs_header}{job_rows}"
@@ -63,6 +63,18 @@ fn judge(chart_rows: Str, job_rows: Str, max_gap: Size = 0, as_of: Str = "2025-0
     present = staff.filter(person => person.is_employed_on(day))
     expect present.map(person => "{person.employee} {org.path(person.place_on(day))}")
       == expected.whereabouts(date)
+
+    transferred = expected.transferred_on(date)
+    for person in present {
+      causes = person.moves.filter(move => move.day == day).map(move => move.cause)
+      if transferred.has(person.employee) {
+        expect causes.count(cause => cause == :transfer) == 1
+      } else if person.place_on(day) != person.place_on(day - 1) {
+        expect causes == [:reorganization]
+      } else {
+        expect causes == []
+      }
+    }
   }
 
   true
@@ -117,7 +129,14 @@ fn jobs_in(unit: Str) -> List<Text> {
 }
 
 test "any two jobs of one person, around an edit to the chart" {
-  change = each("merge,C,,,D", "split,C,,,B;D", "close,C,,,", "move,B,,D,", "open,N,Team,C,")
+  change = each(
+    "merge,C,,,D",
+    "split,C,,,B;D",
+    "split,C,,,C;D",
+    "close,C,,,",
+    "move,B,,D,",
+    "open,N,Team,C,",
+  )
   max_gap: Size = each(0, 1)
   as_of = each("2025-06-02", "2025-06-03", "2025-06-06")
   var verdicts = Set<Bool>()
@@ -128,4 +147,39 @@ test "any two jobs of one person, around an edit to the chart" {
   }
 
   expect verdicts.size == 2
+}
+
+// Ann's job in C ends on June 2, and her next starts on June 5.
+fn judge_gap(chart_rows: Str, next_unit: Str, as_of: Str) -> Bool {
+  job_rows = "ann,C,staff,2025-06-01,2025-06-02\nann,{next_unit},staff,2025-06-05,"
+  judge(chart_rows, job_rows, 2, as_of)
+}
+
+test "any two edits in or beside a bridged gap, and any next job" {
+  (first_day, second_day) = each((2, 3), (3, 3), (3, 4), (4, 5))
+  as_of = each("2025-06-03", "2025-06-04", "2025-06-06")
+  choices = edits_to("C") + edits_to("D") + ["open,N,Team,A,", "move,B,,D,"]
+  var verdicts = Set<Bool>()
+  for first in choices {
+    for second in choices {
+      rows = "2025-06-0{first_day},{first}\n2025-06-0{second_day},{second}"
+      for unit in ["B", "C", "D", "N"] { _ = verdicts.add(judge_gap(rows, unit, as_of)) }
+    }
+  }
+
+  expect verdicts.size == 2
+}
+
+test "many edits in or beside a bridged gap, and any next job" (seed: u32) {
+  choices = codes.flat_map(code => edits_to(code))
+  var rng = random.new(seed), rows = List<Text>()
+  for _ in 0..30 {
+    attempt = rows + ["2025-06-0{2 + rng.below(4)},{choices[rng.below(choices.size)]}"]
+    if not judge(attempt.join("\n"), "") { continue }
+    for code in codes {
+      _ = judge_gap(attempt.join("\n"), code, "2025-06-0{2 + rng.below(5)}")
+    }
+
+    rows = attempt
+  }
 }
