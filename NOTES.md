@@ -16,9 +16,6 @@ SPEC.md is a short brief. These were decided without the owner.
 - **Can a job that starts after today bridge a gap?** Yes. With `--max-gap 2`, someone who is between a
   Friday's job and a Monday's is still employed as of the Saturday, provided that the file has Monday's.
   Monday's unit isn't checked yet. The alternative is to ignore later jobs, and show a departure until Monday.
-- **What if a unit splits or closes inside a bridged gap?** The gap is spent in the earlier job, so the records
-  are refused until the next job starts on that day. After a spin-off they're accepted, but as a transfer.
-  The alternative is to take the next job as having begun on that day, and so as a reorganization.
 - **Has someone who works from January 1 through December 31 stayed a year?** No, since they have to be
   employed on the anniversary. So every one-year contract that isn't renewed counts as Left in first year.
 - **What if a transfer's two teams and their parent are all rearranged that day?** Neither chart may have both
@@ -35,6 +32,8 @@ SPEC.md is a short brief. These were decided without the owner.
 5. Choosing the other chart never changes the totals for the whole organization.
 6. Records that contradict each other, or the chart, are refused with their line. Nobody is dropped,
    counted twice or placed by a guess.
+7. A split or closure that carries someone across a bridged gap is one reorganization, and nobody is ever
+   counted in a unit that isn't open.
 
 ## Other rules
 - Employee ids and unit codes are compared exactly, apart from spaces around them. Job types ignore case.
@@ -43,7 +42,9 @@ SPEC.md is a short brief. These were decided without the owner.
 - A person has one job at a time, so overlapping or repeated records are refused.
 - A job can only start in a unit that's open that day, even if the unit has just been merged away.
 - A job that changes both unit and type is a move and a conversion. A rehire is never a conversion.
-- A job record that catches up with an earlier merger changes nothing.
+- A job record that catches up with an earlier merger, or with a move in a bridged gap, makes no second move.
+- Someone whom a bridged gap leaves in a unit that was split or closed is refused with the earlier job's line,
+  even if it's the unit that they were carried to earlier in that gap.
 - A unit's code is never used again after the unit ends.
 - One day's chart changes take effect together, and the units they name as a parent or in `into` have to
   be open afterward. A unit may be renamed, moved and spin others off on one day, but can't do anything

@@ -70,8 +70,8 @@ from the start of its date, and an empty `parent` means the top level.
 | `rename` | `name` | Only its name changes. |
 | `move` | `parent` | It takes its people and subunits along. |
 | `merge` | `into` | It ends. Its people and subunits go to that unit, with no need for job records. |
-| `split` | `into`, as in `WEB;APP` | It ends, unless it's in the list itself. Everyone who goes to another unit needs a job that starts that day. |
-| `close` | | It ends. Its people have to have left, or have a job that starts that day. |
+| `split` | `into`, as in `WEB;APP` | It ends, unless it's in the list itself. Everyone who goes to another unit needs a job that starts that day, or after a bridged gap that includes it. |
+| `close` | | It ends. Its people have to have left, or have a job that starts that day, or after a bridged gap that includes it. |
 
 ## How changes are classified
 | Kind | When |
@@ -82,6 +82,11 @@ from the start of its date, and an empty `parent` means the top level.
 | conversion | The next job has another `type`. |
 | reorganization | The person's unit, or one above it, moves. Or they go, on the day itself, where their unit's merger or split sends them, or anywhere as it closes. |
 | transfer | The next job is in another unit, for any other reason. |
+
+A gap that `--max-gap` bridges is spent in the earlier job's unit, or wherever mergers take it. If that unit
+splits on a day of the gap and sends people to the next job's unit, or closes while the next job's unit is
+open, the person goes there on that day, as a reorganization. That counts even if the job starts after
+today. A conversion, or a move for any other reason, is dated on the job's start.
 
 ## Reading the report
 Each row counts a unit and everything below it. **Opening** is the headcount on the day before the

@@ -97,6 +97,12 @@ pub fn Unit.next_change_after(self, day: Day) -> Day? {
   next?.day else @ending?.day
 }
 
+// Returns the first day after `day` on which the unit spins another off, or ends.
+pub fn Unit.next_handover_after(self, day: Day) -> Day? {
+  next = @spin_offs.get(@spin_offs.partition_point(entry => entry.day <= day))
+  next?.day else @ending?.day
+}
+
 fn latest<T>(timeline: [Dated<T>], day: Day) -> read T {
   count = timeline.partition_point(entry => entry.day <= day)
   if count == 0 { panic("a unit is only asked about days since it opened") }

@@ -97,6 +97,9 @@ fn follow(spell: Spell, org: Chart, as_of: Day) -> Employment {
   var trail = Trail { day: first.start, place: hired_into }, conversions = List<Conversion>()
   var current = first
   for job in spell.jobs[1..] {
+    invariant has_jobs_for_transfers(trail.moves, spell, org)
+
+    trail.cross_gap(org, current, job, as_of)
     if job.start > as_of { break }
     trail.follow_chart(org, current, job.start - 1)
     trail.start_job(org, job)
@@ -146,6 +149,28 @@ fn Trail.follow_chart(edit self, org: Chart, job: Job, through: Day) {
       @go(day, :reorganization, org.units[into].place_on(day))
     } else {
       @go(day, :reorganization, unit.place_on(day))
+    }
+  }
+}
+
+// If the chart sends people to the next job's unit on a day between the two jobs, the person goes
+// there on that day.
+fn Trail.cross_gap(edit self, org: Chart, job: Job, next: Job, as_of: Day) {
+  claim every move in @moves { move.cause == :reorganization or (old @moves).has(move) }
+
+  var day = job.end else return
+  through = min(next.start - 1, as_of)
+  if day >= through { return }
+  to = org.find(next.unit) else return
+  loop {
+    @follow_chart(org, job, day)
+    unit = org.units[org.places[@place].unit]
+    day = unit.next_handover_after(day) else return
+    if day > through { return }
+    if org.units[to].is_open_on(day) and is_reassigned(unit, to, day) {
+      @follow_chart(org, job, day - 1)
+      @go(day, :reorganization, org.units[to].place_on(day))
+      return
     }
   }
 }

@@ -96,6 +96,16 @@ test "what's still to come is left out" {
   expect staff.all(person => person.moves.is_empty() and person.departure is none)
 }
 
+test "a unit that took someone in a gap still has to be open when their job there starts" {
+  (change, problem) = each(
+    ("merge,HELP,,,OPS", "3: HELP merged into OPS on 2025-06-01"),
+    ("close,HELP,,,", "2: HELP closed on 2025-06-01, so ann needs a new job from that day"),
+  )
+  org = chart_with("2025-05-31,close,WEB,,,\n2025-06-01,{change}")
+  rows = "ann,WEB,staff,2025-01-01,2025-05-30\nann,HELP,staff,2025-06-02,"
+  expect problems(() => { _ = staff_of(org, rows, max_gap: 2) }) == [problem]
+}
+
 test "everyone who is in a unit that doesn't exist is reported" {
   edits = "2025-06-01,split,WEB,,,APP;OPS\n2025-06-01,merge,HELP,,,OPS"
   rows = """

@@ -167,7 +167,8 @@ test "any two edits in or beside a bridged gap, and any next job" {
     }
   }
 
-  expect verdicts.size == 2
+  // Nothing is refused for edits that are still to come.
+  expect verdicts.has(true) and verdicts.has(false) == ("2025-06-0{first_day}" <= as_of)
 }
 
 test "many edits in or beside a bridged gap, and any next job" (seed: u32) {

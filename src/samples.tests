@@ -34,8 +34,13 @@ pub fn chart_with(rows: Str, as_of: Str = "2026-12-31") -> Chart {
   chart.build(edits.read_edits("{chart_header}{start}\n{rows}"), day(as_of))
 }
 
-pub fn staff_of(org: Chart, rows: Str, as_of: Str = "2026-12-31") -> List<Employment> {
-  classify.employments(jobs.read_spells("{jobs_header}{rows}"), org, day(as_of))
+pub fn staff_of(
+  org: Chart,
+  rows: Str,
+  as_of: Str = "2026-12-31",
+  max_gap: Size = 0,
+) -> List<Employment> {
+  classify.employments(jobs.read_spells("{jobs_header}{rows}", max_gap), org, day(as_of))
 }
 
 pub fn year_2025() -> Period { Period { from: day("2025-01-01"), to: day("2025-12-31") } }
