@@ -185,6 +185,67 @@ test "the earlier job is refused if a split or a closure can't lead to the next"
   })
 }
 
+test "a transfer inside a unit that moves is never a transfer out of it or into it" with scenarios {
+  chart_rows = """
+    2024-01-01,open,ENG,Engineering,,
+    2024-01-01,open,OPS,Operations,,
+    2024-01-01,open,TECH,Technology,,
+    2024-01-01,open,WEB,Web,ENG,
+    2025-03-01,move,ENG,,TECH,
+    2025-03-01,move,WEB,,OPS,
+    2025-03-01,open,APP,Apps,ENG,
+    """
+  under_chart_then = """
+    Headcount from 2025-02-01 to 2025-12-31, under the chart of the time
+
+                                                                     Transfer  Reorg              Transfer  Reorg           Transfer
+    Unit                                    Opening  Hires  Rehires        in     in  Departures       out    out  Closing    within  Conversions
+    Whole organization                            1      0        0         0      0           0         0      0        1         1            0
+      Engineering [ENG] (until 2025-02-28)        1      0        0         0      0           0         0      1        0         0            0
+        Web [WEB] (until 2025-02-28)              1      0        0         0      0           0         1      0        0         0            0
+      Technology [TECH]                           0      0        0         0      1           0         0      0        1         1            0
+        Engineering [ENG]                         0      0        0         0      1           0         0      0        1         1            0
+          Apps [APP]                              0      0        0         1      0           0         0      0        1         0            0
+
+    Retention of those who started from 2025-02-01 to 2025-12-31, as of 2025-12-31
+
+                                    Left in  Still here  Still here   Still here  Still here
+    Unit                Started  first year  at 30 days  at 90 days  at 6 months   at 1 year
+    Whole organization        0           0           -           -            -           -
+
+    Starters count for the unit that hired them, and only at milestones they've had time to reach.
+    """
+  under_chart_today = """
+    Headcount from 2025-02-01 to 2025-12-31, under the chart of 2025-12-31
+
+                                                    Transfer  Reorg              Transfer  Reorg           Transfer
+    Unit                   Opening  Hires  Rehires        in     in  Departures       out    out  Closing    within  Conversions
+    Whole organization           1      0        0         0      0           0         0      0        1         1            0
+      Operations [OPS]           1      0        0         0      0           0         1      0        0         0            0
+        Web [WEB]                1      0        0         0      0           0         1      0        0         0            0
+      Technology [TECH]          0      0        0         1      0           0         0      0        1         0            0
+        Engineering [ENG]        0      0        0         1      0           0         0      0        1         0            0
+          Apps [APP]             0      0        0         1      0           0         0      0        1         0            0
+
+    Retention of those who started from 2025-02-01 to 2025-12-31, as of 2025-12-31
+
+                                    Left in  Still here  Still here   Still here  Still here
+    Unit                Started  first year  at 30 days  at 90 days  at 6 months   at 1 year
+    Whole organization        0           0           -           -            -           -
+
+    Starters count for the unit that hired them, and only at milestones they've had time to reach.
+    """
+  command = "jobs.csv chart.csv --from 2025-02-01 --as-of 2025-12-31"
+  with_example(() => {
+    write_file("chart.csv", "{chart_header}{chart_rows}")
+    write_file("jobs.csv", "{jobs_header}e1,WEB,staff,2024-01-08,\ne1,APP,staff,2025-03-01,")
+    expect run_command(command) == prints(under_chart_today)
+    expect run_command("{command} --changes").stdout.lines().filter(line => line.contains("e1"))
+      == ["2025-03-01  e1        transfer        from ENG/WEB to TECH/ENG/APP"]
+    expect run_command("{command} --chart then") == prints(under_chart_then)
+  })
+}
+
 test "units that share a name keep their own rows, in order of their codes" with scenarios {
   with_example(() => {
     write_file("chart.csv", "{chart_header}2020-01-01,open,B,Sales,,\n2020-01-01,open,A,Sales,,")
