@@ -26,6 +26,20 @@ spec fn stays_on_one_side(person: Employment, view: View, period: Period, row: I
   }
 }
 
+// Says whether each of their transfers in the period has both ends in the row's unit, or neither.
+spec fn never_transfers_across_unit(
+  person: Employment,
+  view: View,
+  period: Period,
+  row: Int,
+) -> Bool {
+  every at, move in person.moves {
+    if move.cause == :transfer and period.from <= move.day <= period.to {
+      view.unit_holds(row, person.place_after(at)) == view.unit_holds(row, move.to)
+    }
+  }
+}
+
 // How many of the person's first `move_count` moves cross the row's boundary. A move with both ends
 // in the row, or neither, isn't one of them.
 spec fn crossings(

@@ -10,7 +10,14 @@ pub type Route = List<Text>
 pub data Team { name: Text, parent: Text, is_open: Bool = true, heirs: List<Text> = [] }
 pub data Worker { route: Route, job_type: Text, started: Date }
 pub data State { date: Date, teams: Map<Text, Team> = Map(), workers: Map<Text, Worker> = Map() }
-pub data Event { date: Date, kind: Text, from: Route = [], to: Route = [] }
+
+pub data Event {
+  date: Date,
+  kind: Text,
+  from: Route = [],
+  to: Route = [],
+  is_across: Bool = false,  // It's a transfer that goes straight from yesterday's chart to today's.
+}
 
 pub type Company {
   pub readonly states: List<State> = [],  // One for the end of each day on which anything happened.
@@ -205,7 +212,10 @@ fn Company.transfer(edit self, from: Route, to: Route) {
   either = Set.of(from + to)
   (left, joined) = ends.first_where(
     ((a, b)) => [Set.of(a), Set.of(b)].all(end => end.has_all(shared) and either.has_all(end))
-  ) else (from, to)
+  ) else {
+    @events.push(Event { date: @now.date, kind: "transfer", from, to, is_across: true })
+    return
+  }
 
   @note("reorganization", from, left)
   @note("transfer", left, joined)

@@ -1,11 +1,11 @@
 // Transfers someone on the day of a reorganization, and judges each unit's figures only by where
-// the person was on that day and on the day before. It doesn't know which steps the program takes.
+// the person was on that day and on the day before.
 import random
-import ./chart { Chart }
+import ./chart { Chart, PlaceId }
 import ./days { Period }
-import ./headcount
+import ./headcount { Headcount }
 import ./samples { chart_with, day, staff_of }
-import ./views
+import ./views { View }
 
 const eve = "2025-05-31"
 const today = "2025-06-01"
@@ -38,13 +38,6 @@ fn line_of(org: Chart, code: Str, date: Str) -> List<Text> {
   org.path(unit.place_on(day(date))).split('/').map(each => copy each)
 }
 
-// Says whether a team is below a unit on both days, with the same units in between.
-fn stays_put_below(org: Chart, team: Str, code: Text) -> Bool {
-  before = line_of(org, team, eve)
-  after = line_of(org, team, today)
-  before.find(code) is some(i) and after.find(code) is some(j) and before[i..] == after[j..]
-}
-
 // Returns whether the edits were accepted.
 fn judge(edits: [Text]) -> Bool {
   org = chart_with("{deeper}\n{edits.join("\n")}") catch _ { return false }
@@ -62,7 +55,6 @@ fn judge_job(org: Chart, from: Str, to: Str) {
   figures = headcount.count(staff, view, period)
   before = line_of(org, from, eve)
   after = line_of(org, to, today)
-  keeps_ranks = before.filter(code => after.has(code)) == after.filter(code => before.has(code))
 
   for code in codes {
     var transfers = 0, crossings = 0
@@ -78,17 +70,40 @@ fn judge_job(org: Chart, from: Str, to: Str) {
     match (before.has(code), after.has(code)) {
       (false, false) => expect crossings == 0
       (true, true) if not has_moved => expect crossings == 0
-      (true, true) => {
-        expect crossings == 2
-
-        // If both teams are rearranged too, neither chart may have the two of them inside it.
-        if keeps_ranks and (stays_put_below(org, from, code) or stays_put_below(org, to, code)) {
-          expect transfers == 0
-        }
-      }
+      (true, true) => expect crossings == 2 and transfers == 0
       // They may go from one of its rows to the other, just before leaving or just after joining.
       else => expect crossings == 1 or crossings == 3 and has_moved
     }
+  }
+
+  if staff[0].moves is [move] and move.cause == :transfer {
+    judge_direct_transfer(org, view, figures, before, after)
+  }
+}
+
+// Judges every row's figures for a transfer that's the person's only move that day.
+fn judge_direct_transfer(
+  org: Chart,
+  view: View,
+  figures: Headcount,
+  before: [Text],
+  after: [Text],
+) {
+  for place: PlaceId, _ in org.places {
+    line = org.lineage(place).map(unit => org.units[unit].code)
+    was_in = before.first_items(line.size) == line
+    is_in = after.first_items(line.size) == line
+
+    // It's the row of a unit that holds the person on both days, or it's above one.
+    is_shared = was_in and before[line.size - 1..].any(code => after.has(code))
+      or is_in and after[line.size - 1..].any(code => before.has(code))
+
+    row = view.row_of(place)
+    transfers = (figures.transfers_out.at(row), figures.transfers_in.at(row))
+    reorganized = (figures.reorganized_out.at(row), figures.reorganized_in.at(row))
+    crossed = (Int(was_in and not is_in), Int(is_in and not was_in))
+    expect (transfers, reorganized) == if is_shared { ((0, 0), crossed) } else { (crossed, (0, 0)) }
+    expect figures.transfers_within.at(row) == Int(is_shared and is_in)
   }
 }
 

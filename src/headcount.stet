@@ -91,6 +91,14 @@ pub fn count(staff: [Employment], view: View, period: Period) -> Headcount {
     }
   }
 
+  // However many rows a unit has, none has a transfer in or out unless one joins or leaves the
+  // unit.
+  claim every row: Int {
+    if staff.all(person => never_transfers_across_unit(person, view, period, row)) {
+      result.transfers_in.at(row) == 0 and result.transfers_out.at(row) == 0
+    }
+  }
+
   Headcount {
     opening: count_present(staff, view, period.from - 1),
     hires: count_starts(staff, view, period, is_rehire: false),

@@ -1,7 +1,7 @@
 // Works out the report for a simulated company, slowly and straight from README.md's words. It uses
 // none of the program's code.
 import time { Date }
-import ./company { Company, Route, State, later }
+import ./company { Company, Event, Route, State, later }
 
 pub data Question { from: Date, to: Date, today: Date, is_todays_chart: Bool }
 
@@ -103,10 +103,30 @@ fn Model.present(self, row: Route, date: Date) -> Int {
 fn Model.happened(self, row: Route, kind: Str, was_in: Bool, is_in: Bool) -> Int {
   @company.events.count(event => {
     @question.from <= event.date <= @question.to
-      and event.kind == kind
-      and @holds(row, event.from) == was_in
-      and @holds(row, event.to) == is_in
+      and @seen_from(row, event).has((kind, was_in, is_in))
   })
+}
+
+// Lists what an event counts as on a row: its kind, and whether it starts and ends in the row.
+fn Model.seen_from(self, row: Route, event: Event) -> List<(Text, Bool, Bool)> {
+  (was_in, is_in) = (@holds(row, event.from), @holds(row, event.to))
+  if @question.is_todays_chart or not event.is_across or not is_over_shared_unit(row, event) {
+    return [(event.kind, was_in, is_in)]
+  }
+
+  [("reorganization", was_in, is_in), ("transfer", is_in, is_in)]
+}
+
+// Says whether this is a row of a unit that holds both ends, or a row above one.
+fn is_over_shared_unit(row: Route, event: Event) -> Bool {
+  for route in [event.from, event.to] {
+    for at, code in route {
+      is_shared = event.from.has(code) and event.to.has(code)
+      if is_shared and route[..at + 1].first_items(row.size) == row { return true }
+    }
+  }
+
+  false
 }
 
 fn Model.headcount(self, row: Route) -> List<Int> {

@@ -9,8 +9,9 @@ pub type View {
   pub readonly title: Text,
   pub readonly tree: Tree,
   pub readonly labels: List<Label>,
-  rows: List<Int>,  // The row for each place.
-} where every row in rows { root <= row < tree.size() }
+  units: List<UnitId?>,  // The unit for each row. The whole organization has none.
+  rows: List<Int>,       // The row for each place.
+} where units.size == tree.size() and every row in rows { root <= row < tree.size() }
 
 spec fn View.row_for(self, place: PlaceId) -> Int { @rows.get(Int(place)) else root }
 
@@ -19,6 +20,13 @@ pub spec fn View.holds(self, row: Int, place: PlaceId) -> Bool {
   claim if row == root { result }
 
   @tree.holds(row, @row_for(place))
+}
+
+// Says whether someone in this place is counted in this row, or in another row of the same unit.
+pub spec fn View.unit_holds(self, row: Int, place: PlaceId) -> Bool {
+  any other in 0..@units.size {
+    @units.get(other) == @units.get(row) and @holds(other, place)
+  }
 }
 
 pub fn View.row_of(self, place: PlaceId) -> Int {
@@ -32,10 +40,11 @@ fn whole_organization() -> Label { Label { code: "", name: "Whole organization" 
 // Each place has its own row. So a team that moved is shown under each of its parents, for the time
 // that it spent there, and every parent's figures follow from the rows below it.
 pub fn chart_of_the_time(org: Chart, period: Period) -> View {
-  var rows_tree = Tree.new(), rows = List<Int>()
+  var rows_tree = Tree.new(), units: List<UnitId?> = [none], rows = List<Int>()
   for place in org.places {
     parent = if place.parent is some(above) { rows[Int(above)] } else { root }
     rows.push(rows_tree.add_row(parent))
+    units.push(place.unit)
   }
 
   // A place that comes after the period has nobody in it, so its label is never shown.
@@ -52,7 +61,7 @@ pub fn chart_of_the_time(org: Chart, period: Period) -> View {
     }
   }
 
-  View { title: "the chart of the time", tree: rows_tree, labels, rows }
+  View { title: "the chart of the time", tree: rows_tree, labels, units, rows }
 }
 
 // Names a unit as it was last known in a place, which it left on `vacated`.
@@ -73,7 +82,7 @@ fn label_of_the_time(unit: Unit, vacated: Day?, period: Period) -> Label {
 // already left belong to none of them. It keeps its own row, and so does a unit that was closed.
 pub fn todays_chart(org: Chart, today: Day) -> View {
   var rows_tree = Tree.new(), labels: List<Label> = [whole_organization()]
-  var unit_rows = Map<UnitId, Int>()
+  var units: List<UnitId?> = [none], unit_rows = Map<UnitId, Int>()
   for id in parents_and_successors_first(org, today) {
     unit = org.units[id]
     successors = unit.successors().map(successor => unit_rows[successor])
@@ -87,10 +96,11 @@ pub fn todays_chart(org: Chart, today: Day) -> View {
     for row in successors { parent = rows_tree.common_row(parent, row) }
     unit_rows[id] = rows_tree.add_row(parent)
     labels.push(todays_label(unit, today))
+    units.push(id)
   }
 
   rows = org.places.map(place => unit_rows[place.unit])
-  View { title: "the chart of {days.show(today)}", tree: rows_tree, labels, rows }
+  View { title: "the chart of {days.show(today)}", tree: rows_tree, labels, units, rows }
 }
 
 // A successor outlives the unit that it succeeds, and a parent lasts at least as long as its child.
