@@ -18,9 +18,6 @@ SPEC.md is a short brief. These were decided without the owner.
   Monday's unit isn't checked yet. The alternative is to ignore later jobs, and show a departure until Monday.
 - **Has someone who works from January 1 through December 31 stayed a year?** No, since they have to be
   employed on the anniversary. So every one-year contract that isn't renewed counts as Left in first year.
-- **What if a transfer's two teams and their parent are all rearranged that day?** Neither chart may have both
-  teams inside the parent. Under `--chart then`, the person leaves the parent's old row and joins its new one,
-  like their colleagues, but in the Transfer columns. The alternative is the Reorg columns for those rows.
 
 ## Rules that must always hold
 1. On every row, opening headcount plus arrivals minus departures equals closing headcount.
@@ -34,6 +31,8 @@ SPEC.md is a short brief. These were decided without the owner.
    counted twice or placed by a guess.
 7. A split or closure that carries someone across a bridged gap is one reorganization, and nobody is ever
    counted in a unit that isn't open.
+8. Under the chart of the time, a unit that holds a person on two days running never counts their move
+   between those days as a Transfer in or out, on any of its rows.
 
 ## Other rules
 - Employee ids and unit codes are compared exactly, apart from spaces around them. Job types ignore case.

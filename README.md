@@ -102,6 +102,11 @@ Under **today's chart**, the past is counted in today's units, and a merged unit
 it joined. A unit that was split or closed keeps a row of its own. Under **the chart of the time**, a
 team that moved is shown under each of its parents, for the time that it spent there.
 
+Someone may transfer inside a unit on the day that it moves, straight from the old chart to the new. Under the
+chart of the time, that unit's rows and those above them count a Reorg out or Reorg in where the person leaves
+or joins them, as for their colleagues. Those of them that hold the person afterward count a Transfer within.
+Only the rows below count the Transfer out and Transfer in.
+
 ## What's proved, and what's tested
 The proofs start from the rows of the jobs file once they've been parsed, and stop at the figures, before
 they're printed. They don't rule out a crash.
@@ -124,7 +129,9 @@ they're printed. They don't rule out a crash.
   are counts of the people who were in the row on those days, and neither is derived from the other.
 - On every row, each headcount column and Left in first year count exactly what "Reading the report"
   says. A move is an arrival or a departure only for rows that hold one end of it and not the other, and
-  goes in the column for its cause and direction.
+  goes in the column for its cause and direction, except that a transfer counts as a Reorg for the rows
+  of a unit that holds both of its ends, and those above them.
+- However many rows a unit has, none counts a Transfer in or out unless a transfer joins or leaves the unit.
 - A milestone counts exactly the starters for whom its day has come, whether or not they have left, and
   counts as retained those employed on that day. That day is 30 days, 90 days, 6 calendar months (181 to
   184 days) or 12 calendar months (365 or 366 days) after the start.
@@ -136,12 +143,15 @@ they're printed. They don't rule out a crash.
 **Only tested:**
 - Parsing the files and the options, building the chart, and which records are refused for contradicting
   it. That includes accepting valid ones, and never leaving someone in a unit that has ended. A separate
-  referee judges pairs of edits to a small chart, pairs of jobs around an edit, and random companies
-  with a mistake put in. The program has to refuse the same ones, and name only lines that are at fault.
+  referee judges pairs of edits to a small chart, pairs of jobs around an edit, edits in and beside a bridged
+  gap, and random companies with a mistake put in. The program has to refuse the same ones, and name only
+  lines that are at fault.
 - That no move or conversion is missed or made up from a job record, where a reorganization takes people,
-  and whether a new job on the day of one is a transfer.
+  and whether a new job on the day of one is a transfer. That includes a split or closure in a bridged gap
+  being one reorganization. The referee checks everyone's place on each day, and the cause of each move.
 - That such a transfer makes no detour. It may be recorded as two moves, which the proofs count one at a time.
-  So each unit's arrivals and departures are also compared with who really came or went that day.
+  So each unit's arrivals and departures are also compared with who really came or went that day, and a unit
+  that holds the person on both days has to count no Transfer in or out.
 - Which rows each chart has, which units they hold and what they're called, and the printing. That includes
   which rows are left out, which heading each figure goes under, and adding up Started. Beside the
   examples, the printed report is compared with a slow, separate model on random companies, whose units

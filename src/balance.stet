@@ -41,7 +41,8 @@ spec fn never_transfers_across_unit(
 }
 
 // How many of the person's first `move_count` moves cross the row's boundary. A move with both ends
-// in the row, or neither, isn't one of them.
+// in the row, or neither, isn't one of them. A transfer is a reorganization for the rows of a unit
+// that holds both of its ends, and for the rows above those.
 spec fn crossings(
   person: Employment,
   view: View,
@@ -53,18 +54,21 @@ spec fn crossings(
 ) -> Int {
   decreases max(move_count, 0)
   claim if stays_on_one_side(person, view, period, row) { result == 0 }
+  claim if cause == :transfer and never_transfers_across_unit(person, view, period, row) {
+    result == 0
+  }
 
   if not 0 < move_count <= person.moves.size { return 0 }
   move = person.moves[move_count - 1]
-  was_inside = view.holds(row, person.place_after(move_count - 1))
-  is_inside = view.holds(row, move.to)
-  crosses = match direction {
-    :inward => is_inside and not was_inside
-    :outward => was_inside and not is_inside
+  (inside, beyond) = match direction {
+    :inward => (move.to, person.place_after(move_count - 1))
+    :outward => (person.place_after(move_count - 1), move.to)
   }
 
+  crosses = view.holds(row, inside) and not view.holds(row, beyond)
+  counts_as: Cause = if view.is_shared(row, inside, beyond) { :reorganization } else { move.cause }
   crossings(person, view, period, row, cause, direction, move_count - 1)
-    + one_if(crosses and move.cause == cause and period.has(move.day))
+    + one_if(crosses and counts_as == cause and period.has(move.day))
 }
 
 spec fn all_crossings(
@@ -76,11 +80,16 @@ spec fn all_crossings(
   direction: Direction,
 ) -> Int {
   claim if staff.all(person => stays_on_one_side(person, view, period, row)) { result == 0 }
+  claim if cause == :transfer
+      and staff.all(person => never_transfers_across_unit(person, view, period, row)) {
+    result == 0
+  }
 
   staff.sum(person => crossings(person, view, period, row, cause, direction, person.moves.size))
 }
 
-// How many of the person's first `move_count` moves are transfers with both ends in the row.
+// How many of the person's first `move_count` moves are transfers that end in the row, within a
+// unit at or below it that holds both ends.
 spec fn transfers_within(
   person: Employment,
   view: View,
@@ -96,7 +105,7 @@ spec fn transfers_within(
 
   if not 0 < move_count <= person.moves.size { return 0 }
   move = person.moves[move_count - 1]
-  is_within = view.holds(row, person.place_after(move_count - 1)) and view.holds(row, move.to)
+  is_within = view.is_shared(row, move.to, person.place_after(move_count - 1))
   transfers_within(person, view, period, row, move_count - 1)
     + one_if(is_within and move.cause == :transfer and period.has(move.day))
 }

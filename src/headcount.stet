@@ -70,7 +70,7 @@ pub fn count(staff: [Employment], view: View, period: Period) -> Headcount {
       and result.conversions.at(row) == all_conversions(staff, view, period, row)
   }
 
-  // Each column of moves has exactly those of its cause that cross the row's boundary its way.
+  // Each column of moves has exactly those that cross the row's boundary its way, for its cause.
   claim every row: Int {
     result.transfers_in.at(row) == all_crossings(staff, view, period, row, :transfer, :inward)
       and result.transfers_out.at(row)
@@ -196,12 +196,22 @@ fn count_moves(
             + crossings(person, view, period, row, cause, direction, at)
       }
 
-      if move.cause != cause or not period.has(move.day) { continue }
-      from = view.row_of(person.place_after(at))
-      to = view.row_of(move.to)
-      match direction {
-        :inward => tally.count_entry(view.tree, from, to)
-        :outward => tally.count_entry(view.tree, to, from)
+      if not period.has(move.day) { continue }
+      (here, there) = match direction {
+        :inward => (move.to, person.place_after(at))
+        :outward => (person.place_after(at), move.to)
+      }
+
+      // A transfer stops below the lowest unit that holds both ends. If the person crosses any rows
+      // from there up, it's because that unit has moved.
+      boundary = match move.cause {
+        :transfer => view.lowest_shared_row(here, there)
+        :reorganization => view.row_of(here)
+      }
+
+      match cause {
+        :transfer => tally.count_entry(view.tree, boundary, view.row_of(here))
+        :reorganization => tally.count_entry(view.tree, view.row_of(there), boundary)
       }
     }
   }
@@ -228,8 +238,7 @@ fn count_transfers_within(staff: [Employment], view: View, period: Period) -> Ta
       }
 
       if move.cause != :transfer or not period.has(move.day) { continue }
-      from = view.row_of(person.place_after(at))
-      tally.count_in(view.tree, view.tree.common_row(from, view.row_of(move.to)))
+      tally.count_in(view.tree, view.lowest_shared_row(move.to, person.place_after(at)))
     }
   }
 

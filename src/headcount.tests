@@ -59,6 +59,35 @@ test "someone who stays behind as their team moves away never leaves its parent"
   ]
 }
 
+test "a transfer inside a unit that moves is a reorganization for its old and new parents" {
+  edits = """
+    2020-01-01,open,UI,Interface,WEB,
+    2025-06-01,move,WEB,,OPS,
+    2025-06-01,move,UI,,APP,
+    2025-06-01,move,HELP,,WEB,
+    """
+  expect rows_of(edits, "ann,UI,staff,2024-01-01,\nann,HELP,staff,2025-06-01,") == [
+    "ENG: opening 1, reorganized out 1",
+    "HELP: transfers in 1, closing 1",
+    "OPS: reorganized in 1, closing 1, within 1",
+    "UI: opening 1, transfers out 1",
+    "WEB: opening 1, reorganized out 1",
+    "WEB: reorganized in 1, closing 1, within 1",
+    "all: opening 1, closing 1, within 1",
+  ]
+}
+
+test "a transfer between two units that swap ranks leaves neither of them" {
+  edits = "2025-06-01,move,WEB,,,\n2025-06-01,move,ENG,,WEB,"
+  expect rows_of(edits, "ann,WEB,staff,2024-01-01,\nann,ENG,staff,2025-06-01,") == [
+    "ENG: opening 1, reorganized out 1",
+    "ENG: reorganized in 1, closing 1, within 1",
+    "WEB: opening 1, reorganized out 1",
+    "WEB: reorganized in 1, closing 1, within 1",
+    "all: opening 1, closing 1, within 1",
+  ]
+}
+
 test "hires, rehires, departures and conversions count at every level" {
   rows = """
     ann,WEB,intern,2025-02-01,

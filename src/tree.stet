@@ -4,7 +4,7 @@
 pub const root = 0
 pub const outside = -1
 
-pub type Tree { parents: List<Int> = [outside] }
+pub type Tree { pub readonly parents: List<Int> = [outside] }
   claim @parents.size > 0 and @parents[root] == outside
   claim every row in 1..@parents.size { root <= @parents[row] < row }
 
@@ -20,6 +20,15 @@ pub spec fn Tree.holds(self, row: Int, inner: Int) -> Bool {
 
   if not root <= inner < @size() { return false }
   inner == row or @holds(row, @parents[inner])
+}
+
+pub proof fn holding_is_transitive(tree: Tree, inner: Int) {
+  decreases max(inner + 1, 0)
+  claim every row: Int, middle: Int {
+    if tree.holds(row, middle) and tree.holds(middle, inner) { tree.holds(row, inner) }
+  }
+
+  if root <= inner < tree.size() { holding_is_transitive(tree, tree.parents[inner]) }
 }
 
 // Says whether going between two rows takes a person into `row` from outside it.

@@ -1,7 +1,7 @@
 // Decides which rows a report has, and which row each place in the chart is counted in.
 import ./chart { Chart, PlaceId, Unit, UnitId }
 import ./days { Day, Period }
-import ./tree { Tree, root }
+import ./tree { Tree, holding_is_transitive, outside, root }
 
 pub data Label { code: Text, name: Text, notes: List<Text> = [] }
 
@@ -11,7 +11,24 @@ pub type View {
   pub readonly labels: List<Label>,
   units: List<UnitId?>,  // The unit for each row. The whole organization has none.
   rows: List<Int>,       // The row for each place.
+  has_one_row_per_unit: Bool,
 } where units.size == tree.size() and every row in rows { root <= row < tree.size() }
+  claim if @has_one_row_per_unit {
+    every j in 0..@units.size {
+      every i in 0..j { @units[i] != @units[j] }
+    }
+  }
+
+fn View.new(
+  title: Str,
+  take rows_tree: Tree,
+  take labels: List<Label>,
+  take units: List<UnitId?>,
+  take rows: List<Int>,
+) -> View {
+  has_one_row_per_unit = Set.of(units).size == units.size
+  View { title, tree: rows_tree, labels, units, rows, has_one_row_per_unit }
+}
 
 spec fn View.row_for(self, place: PlaceId) -> Int { @rows.get(Int(place)) else root }
 
@@ -24,15 +41,74 @@ pub spec fn View.holds(self, row: Int, place: PlaceId) -> Bool {
 
 // Says whether someone in this place is counted in this row, or in another row of the same unit.
 pub spec fn View.unit_holds(self, row: Int, place: PlaceId) -> Bool {
-  any other in 0..@units.size {
-    @units.get(other) == @units.get(row) and @holds(other, place)
-  }
+  0 <= row < @units.size and @is_in_unit(@row_for(place), @units[row])
+}
+
+spec fn View.is_in_unit(self, inner: Int, unit: UnitId?) -> Bool {
+  any row in 0..@units.size { @units[row] == unit and @tree.holds(row, inner) }
 }
 
 pub fn View.row_of(self, place: PlaceId) -> Int {
   claim every row: Int { @tree.holds(row, result) == @holds(row, place) }
 
   @rows[Int(place)]
+}
+
+// Says whether this is the row that holds `here` for a unit that holds `there` too, or is above
+// one.
+pub spec fn View.is_shared(self, row: Int, here: PlaceId, there: PlaceId) -> Bool {
+  any inner in 0..@units.size {
+    @tree.holds(row, inner) and @holds(inner, here) and @unit_holds(inner, there)
+  }
+}
+
+// Returns the lowest row that holds `here`, and whose unit holds `there` too. If that unit has
+// moved, it may hold `there` in another row.
+pub fn View.lowest_shared_row(self, here: PlaceId, there: PlaceId) -> Int {
+  claim every row: Int { @tree.holds(row, result) == @is_shared(row, here, there) }
+  claim every row: Int {
+    if @tree.holds(row, result) { @holds(row, here) }
+  }
+
+  // This is the same row that the search finds, and it's much quicker in a deep chart.
+  if @has_one_row_per_unit {
+    common = @tree.common_row(@row_of(here), @row_of(there))
+    proof holding_is_transitive(@tree, common)
+    return common
+  }
+
+  others = @units_holding(there)
+  var lowest = @row_of(here)
+  while not others.has(@units[lowest]) {
+    invariant every row: Int {
+      if @tree.holds(row, lowest) { @holds(row, here) }
+    }
+
+    invariant every row: Int {
+      if @holds(row, here) and @unit_holds(row, there) { @tree.holds(row, lowest) }
+    }
+
+    lowest = @tree.parents[lowest]
+  }
+
+  proof holding_is_transitive(@tree, lowest)
+  lowest
+}
+
+fn View.units_holding(self, place: PlaceId) -> List<UnitId?> {
+  claim every row, unit in @units { result.has(unit) == @unit_holds(row, place) }
+
+  var found = List<UnitId?>(), above = @row_of(place)
+  while above != outside {
+    invariant every unit: UnitId? {
+      (found.has(unit) or @is_in_unit(above, unit)) == @is_in_unit(@row_for(place), unit)
+    }
+
+    found.push(@units[above])
+    above = @tree.parents[above]
+  }
+
+  found
 }
 
 fn whole_organization() -> Label { Label { code: "", name: "Whole organization" } }
@@ -61,7 +137,7 @@ pub fn chart_of_the_time(org: Chart, period: Period) -> View {
     }
   }
 
-  View { title: "the chart of the time", tree: rows_tree, labels, units, rows }
+  View("the chart of the time", rows_tree, labels, units, rows)
 }
 
 // Names a unit as it was last known in a place, which it left on `vacated`.
@@ -100,7 +176,7 @@ pub fn todays_chart(org: Chart, today: Day) -> View {
   }
 
   rows = org.places.map(place => unit_rows[place.unit])
-  View { title: "the chart of {days.show(today)}", tree: rows_tree, labels, units, rows }
+  View("the chart of {days.show(today)}", rows_tree, labels, units, rows)
 }
 
 // A successor outlives the unit that it succeeds, and a parent lasts at least as long as its child.
