@@ -1,23 +1,11 @@
 # Notes
 
 ## Open questions
-SPEC.md is a short brief. These were decided without the owner.
-
-- **Who inherits the past of a unit that was split?** Under today's chart, neither successor does.
-  The old unit keeps a row of its own, below the unit that now holds all of its successors.
-  Following each person instead would give the successors everyone who stayed and nobody who had
-  already left, and so make their retention look perfect.
-- **Whose loss is a new hire who transfers and then leaves?** The hiring unit's, in the retention
-  table. In the headcount table, the departure belongs to the unit where they last worked.
-- **Is a rehire a new hire?** Yes: their first year starts again. A conversion, such as from intern
-  to permanent, doesn't restart it.
-- **Is a weekend between two jobs a departure?** Yes, as is any day that no record covers, unless
-  `--max-gap` allows it.
-- **Can a job that starts after today bridge a gap?** Yes. With `--max-gap 2`, someone who is between a
-  Friday's job and a Monday's is still employed as of the Saturday, provided that the file has Monday's.
-  Monday's unit isn't checked yet. The alternative is to ignore later jobs, and show a departure until Monday.
-- **Has someone who works from January 1 through December 31 stayed a year?** No, since they have to be
-  employed on the anniversary. So every one-year contract that isn't renewed counts as Left in first year.
+- **Does rule 7 forbid passing through a unit on the day that it ends?** If a team ends on the day that its parent
+  moves, someone who transfers out of it within the new chart first moves with it. `--changes` lists that step,
+  and under `--chart then` the team gets a row with a Reorg in and a Transfer out, but no headcount on any day.
+  Rule 7 is taken to be about headcount. The alternative is to make such a transfer in the old chart, or
+  straight across.
 
 ## Rules that must always hold
 1. On every row, opening headcount plus arrivals minus departures equals closing headcount.
@@ -39,6 +27,9 @@ SPEC.md is a short brief. These were decided without the owner.
 - A line with only spaces and commas is skipped. Every other row needs as many cells as the header, and a
   column that's used can't be there twice.
 - A person has one job at a time, so overlapping or repeated records are refused.
+- A day that no job covers is a departure, unless `--max-gap` bridges it.
+- A job that starts after today can bridge a gap. Until it starts, its unit matters only for whether a split
+  or closure in the gap carries the person there.
 - A job can only start in a unit that's open that day, even if the unit has just been merged away.
 - A job that changes both unit and type is a move and a conversion. A rehire is never a conversion.
 - A job record that catches up with an earlier merger, or with a move in a bridged gap, makes no second move.
@@ -51,7 +42,7 @@ SPEC.md is a short brief. These were decided without the owner.
 - A unit that's split or closed must have no subunits left. One that merges into its own subunit needs
   that subunit moved out by the same day.
 - A cell that a chart change doesn't use has to be empty.
-- A refusal may not list every mistake. It has all of one file's malformed rows (up to any with a stray
+- A refusal needn't list every mistake. It has all of one file's malformed rows (up to any with a stray
   quote or carriage return), or the chart's first contradiction, or each job that overlaps the one just
   before it, or each spell's first conflict with the chart.
 - Rows dated after today are checked for their form, and jobs for overlaps, but not against the chart.
@@ -59,8 +50,15 @@ SPEC.md is a short brief. These were decided without the owner.
 - A transfer that day belongs to the new chart too, unless that would take the person through a unit they're
   in on neither day, or out of one they're in on both. Then it belongs to the old chart, or if that would do
   the same, it goes straight from their place in the one to their place in the other.
+- Under today's chart, a unit that was split keeps its own row, below the unit that now holds all of its
+  successors.
 - Under today's chart, a unit that lives on after a split keeps its whole past, and a split unit whose
   successors have all merged is part of the unit that they became.
+- An early loss is the hiring unit's. In the headcount table, the departure belongs to the unit where the
+  person last worked.
+- A rehire is a new starter, whose first year begins again. A conversion doesn't restart it.
+- Staying a year means being employed on the anniversary, so someone who works from January 1 through
+  December 31 has left in their first year.
 - A milestone that falls on a day its month lacks, such as February 30, is that month's last day.
 - Percentages are rounded to the nearest, but 100% always means everyone, and 0% nobody.
 - Rows that had nobody in the period are left out, and so are rows with no starters in the retention table.
