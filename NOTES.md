@@ -1,11 +1,7 @@
 # Notes
 
 ## Open questions
-- **Does rule 7 forbid passing through a unit on the day that it ends?** If a team ends on the day that its parent
-  moves, someone who transfers out of it within the new chart first moves with it. `--changes` lists that step,
-  and under `--chart then` the team gets a row with a Reorg in and a Transfer out, but no headcount on any day.
-  Rule 7 is taken to be about headcount. The alternative is to make such a transfer in the old chart, or
-  straight across.
+None.
 
 ## Rules that must always hold
 1. On every row, opening headcount plus arrivals minus departures equals closing headcount.
@@ -18,12 +14,19 @@
 6. Records that contradict each other, or the chart, are refused with their line. Nobody is dropped,
    counted twice or placed by a guess.
 7. A split or closure that carries someone across a bridged gap is one reorganization, and nobody is ever
-   counted in a unit that isn't open.
+   in the headcount of a unit that isn't open.
 8. Under the chart of the time, a unit that holds a person on two days running never counts their move
    between those days as a Transfer in or out, on any of its rows.
+9. Every departure has exactly one kind. On every row, the five kinds add up to its Departures in the first
+   table of why people left, and to its Left in first year in the second.
+10. A planned end or a layoff is never a loss at a milestone, and no other departure is ever left out of a
+    milestone whose day has come.
+11. Reasons never change the headcount table, and the whole organization's row in all four tables is the same
+    under both charts.
 
 ## Other rules
-- Employee ids and unit codes are compared exactly, apart from spaces around them. Job types ignore case.
+- Employee ids and unit codes are compared exactly, apart from spaces around them. Job types, leaving reasons
+  and their kinds ignore case.
 - A line with only spaces and commas is skipped. Every other row needs as many cells as the header, and a
   column that's used can't be there twice.
 - A person has one job at a time, so overlapping or repeated records are refused.
@@ -44,12 +47,20 @@
 - A cell that a chart change doesn't use has to be empty.
 - A refusal needn't list every mistake. It has all of one file's malformed rows (up to any with a stray
   quote or carriage return), or the chart's first contradiction, or each job that overlaps the one just
-  before it, or each spell's first conflict with the chart.
-- Rows dated after today are checked for their form, and jobs for overlaps, but not against the chart.
+  before it, or each spell's first conflict with the chart and any mistake in its leaving reason. A repeat in
+  the list of reasons counts as a malformed row.
+- Rows dated after today are checked for their form, and jobs for overlaps and their leaving reasons, but not
+  against the chart. So a last job that ends on 9999-12-31 can't have an unlisted reason, such as Current.
+- An unlisted reason on a last job with no end is ignored.
+- The list of reasons may be empty, apart from its header.
+- An empty reason on the day that the person's unit splits or merges is unknown. Only a closure makes it a layoff.
 - A departure on the day of a reorganization belongs to the old chart, and a hire to the new.
 - A transfer that day belongs to the new chart too, unless that would take the person through a unit they're
   in on neither day, or out of one they're in on both. Then it belongs to the old chart, or if that would do
   the same, it goes straight from their place in the one to their place in the other.
+- Someone may pass through a unit on the day that it ends. If a team ends as its parent moves, someone who transfers
+  out within the new chart first moves with it. `--changes` lists that step, and under `--chart then` the team gets
+  a row with a Reorg in and a Transfer out, but no headcount on any day.
 - Under today's chart, a unit that was split keeps its own row, below the unit that now holds all of its
   successors.
 - Under today's chart, a unit that lives on after a split keeps its whole past, and a split unit whose
