@@ -1,4 +1,4 @@
-// What the two input files have in common: the CSV format, and how their mistakes are reported.
+// What the input files have in common: the CSV format, and how their mistakes are reported.
 import csv
 import unicode
 import ./days { Day }
