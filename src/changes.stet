@@ -4,15 +4,28 @@ import ./chart { Chart }
 import ./days { Day, Period }
 import ./edits { Edit }
 import ./employment { Employment }
+import ./leaving { Leaving, Reasons }
 
 // An edit to the chart itself has no employee.
 data Change { day: Day, employee: Text, kind: Text, detail: Text }
 
-pub fn as_text(org: Chart, all_edits: [Edit], staff: [Employment], period: Period) -> Text {
-  unicode.format_table(rows(org, all_edits, staff, period), [])
+pub fn as_text(
+  org: Chart,
+  all_edits: [Edit],
+  staff: [Employment],
+  period: Period,
+  reasons: Reasons?,
+) -> Text {
+  unicode.format_table(rows(org, all_edits, staff, period, reasons), [])
 }
 
-fn rows(org: Chart, all_edits: [Edit], staff: [Employment], period: Period) -> List<List<Text>> {
+fn rows(
+  org: Chart,
+  all_edits: [Edit],
+  staff: [Employment],
+  period: Period,
+  reasons: Reasons?,
+) -> List<List<Text>> {
   var changes = all_edits.map(each => Change {
     day: each.day,
     employee: "",
@@ -20,7 +33,7 @@ fn rows(org: Chart, all_edits: [Edit], staff: [Employment], period: Period) -> L
     detail: "{each.unit} {each.action.describe()}",
   })
 
-  for person in staff { changes.append(changes_of(person, org)) }
+  for person in staff { changes.append(changes_of(person, org, reasons)) }
   changes.retain(change => period.has(change.day))
   changes.sort_by_int(change => change.day)
 
@@ -32,7 +45,7 @@ fn rows(org: Chart, all_edits: [Edit], staff: [Employment], period: Period) -> L
   lines
 }
 
-fn changes_of(person: Employment, org: Chart) -> List<Change> {
+fn changes_of(person: Employment, org: Chart, reasons: Reasons?) -> List<Change> {
   employee = person.employee
   var changes: List<Change> = [
     Change {
@@ -53,9 +66,16 @@ fn changes_of(person: Employment, org: Chart) -> List<Change> {
   }
 
   if person.departure is some(day) {
-    detail = "from {org.path(person.last_place())}"
+    var detail = "from {org.path(person.last_place())}"
+    if reasons is some(list) { detail.add(" ({describe(person.why_left, list)})") }
     changes.push(Change { day, employee, kind: "departure", detail })
   }
 
   changes
+}
+
+// As in "resigned: Better pay".
+fn describe(why: Leaving, reasons: Reasons) -> Text {
+  id = why.reason else return why.kind.name
+  "{why.kind.name}: {reasons.listed[id].wording}"
 }

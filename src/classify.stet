@@ -7,9 +7,16 @@ import ./days { Day }
 import ./employment { Cause, Conversion, Employment, Move }
 import ./input { Problem }
 import ./jobs { Job, Spell }
+import ./leaving { Leaving, Reasons }
 
-// Leaves out whatever comes after `as_of`. It reports the first mistake of every spell.
-pub fn employments(spells: [Spell], org: Chart, as_of: Day) -> List<Employment> {
+// Leaves out whatever comes after `as_of`. It reports every spell's first conflict with the chart,
+// and any mistake in its leaving reason, even one that's still to come.
+pub fn employments(
+  spells: [Spell],
+  org: Chart,
+  as_of: Day,
+  reasons: Reasons? = none,
+) -> List<Employment> {
   proved require jobs.are_in_sequence(spells)
 
   // Whatever the chart does, the hires and departures are exactly those in the job records.
@@ -60,10 +67,19 @@ pub fn employments(spells: [Spell], org: Chart, as_of: Day) -> List<Employment> 
       every each in spells[..at] { starts_in_open_units(each, org, as_of) }
     }
 
+    stated = stated_leaving(spell, reasons) catch problem {
+      problems.push(problem)
+      none
+    }
+
     if spell.first().start > as_of { continue }
-    each = follow(spell, org, as_of) catch problem {
+    var each = follow(spell, org, as_of) catch problem {
       problems.push(problem)
       continue
+    }
+
+    if reasons is not none and each.departure is some(day) {
+      each.why_left = stated else implied_leaving(org, each.last_place(), day)
     }
 
     classified.push(each)
@@ -76,6 +92,32 @@ pub fn employments(spells: [Spell], org: Chart, as_of: Day) -> List<Employment> 
 // Returns the day after the last one worked, if that day has come.
 fn departure_by(spell: Spell, as_of: Day) -> Day? {
   if spell.end() is some(end) and end < as_of { end + 1 } else { none }
+}
+
+// Only the reason on a spell's last job is read, since nobody departs from the others.
+fn stated_leaving(spell: Spell, reasons: Reasons?) -> Leaving? {
+  list = try reasons
+  job = spell.last()
+  if job.reason.is_empty() { return none }
+  match (list.find(job.reason), job.end) {
+    (some(id), some(_)) => Leaving { kind: list.listed[id].kind, reason: id }
+    (some(id), none) => fail Problem {
+      line: job.line,
+      message: "the job has the leaving reason '{list.listed[id].wording}', but no end",
+    }
+    (none, some(_)) => fail Problem {
+      line: job.line,
+      message: "the reason '{job.reason}' isn't in the list of reasons",
+    }
+    (none, none) => none
+  }
+}
+
+// Explains a departure that has no reason on record.
+fn implied_leaving(org: Chart, from: PlaceId, day: Day) -> Leaving {
+  unit = org.units[org.places[from].unit]
+  is_closing = unit.ending is some(ending) and ending.day == day and ending.value is :closed
+  Leaving { kind: if is_closing { :layoff } else { :unknown } }
 }
 
 fn follow(spell: Spell, org: Chart, as_of: Day) -> Employment {

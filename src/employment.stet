@@ -1,6 +1,7 @@
 // One person's time with the organization, from a hire to a departure, with each change classified.
 import ./chart { PlaceId }
 import ./days { Day }
+import ./leaving { Leaving }
 
 pub type Cause = transfer | reorganization
 
@@ -18,6 +19,7 @@ pub data Employment {
   moves: List<Move> = [],
   conversions: List<Conversion> = [],
   departure: Day? = none,
+  why_left: Leaving = Leaving {},  // It's unknown until they depart, or without --reasons.
 } where is_in_order(start, moves, departure)
 
 fn is_in_order(start: Day, moves: [Move], departure: Day?) -> Bool {

@@ -6,29 +6,49 @@ import ./days { Day }
 import ./input { Problem, Row }
 
 // A job lasts through its `end`. With none, it lasts until the person's next job.
-pub data Job { line: Int, employee: Text, unit: Text, job_type: Text, start: Day, end: Day? }
+pub data Job {
+  line: Int,
+  employee: Text,
+  unit: Text,
+  job_type: Text,
+  start: Day,
+  end: Day?,
+  reason: Text,
+}
 
 // One person's jobs from a hire to a departure, in order of their starts.
 pub data Spell { is_rehire: Bool, jobs: List<Job> } where jobs.size > 0
 
 pub fn Spell.first(self) -> read Job { @jobs[0] }
 
+pub fn Spell.last(self) -> read Job { @jobs[@jobs.size - 1] }
+
 // Returns the last day worked, if there is one.
-pub fn Spell.end(self) -> Day? { @jobs[@jobs.size - 1].end }
+pub fn Spell.end(self) -> Day? { @last().end }
 
 // Returns the spells in order of employee, and then of date. A job lasts through a gap of up to
-// `max_gap` days before the next one.
-pub fn read_spells(text: Str, max_gap: Size = 0) -> List<Spell> {
+// `max_gap` days before the next one. Unless `has_reasons`, every job's reason is empty.
+pub fn read_spells(text: Str, max_gap: Size = 0, has_reasons: Bool = false) -> List<Spell> {
   // Well-formed records, in any order, are refused just when someone has two jobs at once.
-  claim if read_jobs(text) returns records { succeeds == are_consistent(records) } else { fails }
-  claim if succeeds and read_jobs(text) returns records { are_spells_of(result, records, max_gap) }
+  claim if read_jobs(text, has_reasons) returns records {
+    succeeds == are_consistent(records)
+  } else {
+    fails
+  }
+
+  claim if succeeds and read_jobs(text, has_reasons) returns records {
+    are_spells_of(result, records, max_gap)
+  }
+
   claim if succeeds { are_in_sequence(result) }
 
-  join(by_person(read_jobs(text)), max_gap)
+  join(by_person(read_jobs(text, has_reasons)), max_gap)
 }
 
-fn read_jobs(text: Str) -> List<Job> {
-  input.read_rows(text, ["employee", "unit", "type", "start", "end"], parse_job)
+fn read_jobs(text: Str, has_reasons: Bool) -> List<Job> {
+  var columns: List<Str> = ["employee", "unit", "type", "start", "end"]
+  if has_reasons { columns.push("reason") }
+  input.read_rows(text, columns, row => parse_job(row, has_reasons))
 }
 
 fn by_person(take jobs: List<Job>) -> List<Job> {
@@ -89,7 +109,7 @@ fn join(jobs: [Job], max_gap: Size) -> List<Spell> {
   spells
 }
 
-fn parse_job(row: Row) -> Job {
+fn parse_job(row: Row, has_reasons: Bool) -> Job {
   job = Job {
     line: row.line(),
     employee: row.required("employee"),
@@ -97,6 +117,7 @@ fn parse_job(row: Row) -> Job {
     job_type: row.required("type"),
     start: row.day("start"),
     end: if row.cell("end").is_empty() { none } else { row.day("end") },
+    reason: if has_reasons { row.cell("reason") } else { "" },
   }
 
   if job.end is some(end) and end < job.start { fail row.problem("the job ends before it starts") }

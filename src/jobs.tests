@@ -94,6 +94,15 @@ test "the header has to name every column" {
   expect problems_of("") == ["1: the header has no column for employee, unit, type, start, end"]
 }
 
+test "the reason column is only needed, or looked at, if reasons are asked for" {
+  twice = "employee,unit,type,start,end,reason,reason\n"
+  expect problems_of(twice) == []
+  expect problems(() => { _ = read_spells(twice, has_reasons: true) })
+    == ["1: the header has more than one reason column"]
+  expect problems(() => { _ = read_spells(jobs_header, has_reasons: true) })
+    == ["1: the header has no column for reason"]
+}
+
 test "a column that's used can't be there twice" {
   expect problems_of("employee,unit,type,start,end,{each("start", " Start")}\n")
     == ["1: the header has more than one start column"]

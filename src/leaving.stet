@@ -19,6 +19,9 @@ pub type ReasonId = index of Reasons.listed
 // The reasons are in the file's order.
 pub type Reasons { pub readonly listed: List<Reason>, by_key: Map<Text, ReasonId> }
 
+// Why one person left.
+pub data Leaving { kind: Kind = :unknown, reason: ReasonId? = none }
+
 pub fn read_reasons(text: Str) -> Reasons {
   var first_lines = Map<Text, Int>()
   listed = input.read_rows(text, ["reason", "kind"], row => {

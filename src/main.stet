@@ -1,4 +1,4 @@
-// The command line, the two input files and the exit codes. No other module uses a port.
+// The command line, the input files and the exit codes. No other module uses a port.
 import cli
 import io
 import system
@@ -11,6 +11,7 @@ import ./days { Day, Period }
 import ./edits
 import ./input { Problem, Rejected }
 import ./jobs
+import ./leaving { Reasons }
 import ./report { Report }
 import ./views
 
@@ -23,6 +24,8 @@ data Options {
   to: time.Date?,  // the period's last day (default: today)
   as_of: time.Date?,  // take this date to be today
   max_gap: Size = 0,  // count up to this many days between two jobs as employed
+  // say why people left: CSV with the columns reason, kind (JOBS needs reason too)
+  reasons: cli.File?,
   changes: Bool,  // list every change in the period, in place of the report
 }
 
@@ -33,7 +36,8 @@ Options is cli.Cli {
   from as "--from DATE",
   to as "--to DATE",
   as_of as "--as-of DATE",
-  max_gap as "--max-gap DAYS"
+  max_gap as "--max-gap DAYS",
+  reasons as "--reasons FILE"
 }
 
 type WhichChart = today | then
@@ -66,14 +70,18 @@ fn run(options: Options) {
   period = choose_period(options, as_of)
   jobs_text = read_input(options.jobs_file)
   chart_text = read_input(options.chart_file)
+  reasons = options.reasons.map(file => read_reasons(file))
 
   all_edits = blaming(options.chart_file, () => edits.read_edits(chart_text))
   org = blaming(options.chart_file, () => chart.build(all_edits, as_of))
-  spells = blaming(options.jobs_file, () => jobs.read_spells(jobs_text, options.max_gap))
-  staff = blaming(options.jobs_file, () => classify.employments(spells, org, as_of))
+  spells = blaming(
+    options.jobs_file,
+    () => jobs.read_spells(jobs_text, options.max_gap, has_reasons: reasons is not none),
+  )
+  staff = blaming(options.jobs_file, () => classify.employments(spells, org, as_of, reasons))
 
   output = if options.changes {
-    changes.as_text(org, all_edits, staff, period)
+    changes.as_text(org, all_edits, staff, period, reasons)
   } else {
     view = match options.chart {
       :today => views.todays_chart(org, as_of)
@@ -110,6 +118,11 @@ fn choose_period(options: Options, as_of: Day) -> Period {
 
 fn read_input(file: cli.File) -> Text {
   io.read_text(file.path()) catch e { fail Failure.cannot_start("{e.unquoted()}") }
+}
+
+fn read_reasons(file: cli.File) -> Reasons {
+  text = read_input(file)
+  blaming(file, () => leaving.read_reasons(text))
 }
 
 // Runs a step whose problems are mistakes in this file.

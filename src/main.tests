@@ -4,7 +4,7 @@ import server/scenarios { CommandResult, run_command, start_command, write_file 
 import ./company { Company, later, simulate_company }
 import ./model
 import ./referee { Referee }
-import ./samples { chart_header, jobs_header }
+import ./samples { chart_header, jobs_header, jobs_header_with_reason, reasons_file }
 import ./slips { Slip, with_clutter, with_malformed_rows, with_slip }
 
 const example_jobs: [u8] = embed "../example/jobs.csv"
@@ -243,6 +243,94 @@ test "a transfer inside a unit that moves is never a transfer out of it or into 
     expect run_command("{command} --changes").stdout.lines().filter(line => line.contains("e1"))
       == ["2025-03-01  e1        transfer        from ENG/WEB to TECH/ENG/APP"]
     expect run_command("{command} --chart then") == prints(under_chart_then)
+  })
+}
+
+// Gives --reasons, with a chart that starts with ENG (WEB) and OPS (HELP and FIELD).
+fn run_with_reasons(
+  job_rows: Str,
+  options: Str = "",
+  chart_rows: Str = "",
+  list: Str = reasons_file,
+) -> CommandResult {
+  start = """
+    2020-01-01,open,ENG,Engineering,,
+    2020-01-01,open,WEB,Web,ENG,
+    2020-01-01,open,OPS,Operations,,
+    2020-01-01,open,HELP,Help Desk,OPS,
+    2020-01-01,open,FIELD,Field Service,OPS,
+    """
+  write_file("chart.csv", "{chart_header}{start}\n{chart_rows}")
+  write_file("jobs.csv", "{jobs_header_with_reason}{job_rows}")
+  write_file("reasons.csv", list)
+  run_command("{example} --reasons reasons.csv {options}")
+}
+
+test "a departure is listed with its kind and reason, and a closure explains an empty one"
+    with scenarios {
+  chart_rows = "2025-04-01,merge,FIELD,,,HELP\n2025-10-01,close,HELP,,,"
+  rows = """
+    ada,FIELD,staff,2024-01-08,2025-09-30,
+    ben,HELP,staff,2024-01-08,2025-09-29,
+    cleo,HELP,staff,2024-01-08,2025-09-30,better pay
+    dev,FIELD,staff,2024-01-08,2025-03-31,
+    eli,WEB,staff,2024-01-08,2025-09-30,
+    """
+  expected = """
+    Date        Employee  Change          Detail
+    2025-04-01            reorganization  FIELD merged into HELP
+    2025-04-01  ada       reorganization  from OPS/FIELD to OPS/HELP
+    2025-04-01  dev       departure       from OPS/FIELD (unknown)
+    2025-09-30  ben       departure       from OPS/HELP (unknown)
+    2025-10-01            reorganization  HELP closed
+    2025-10-01  ada       departure       from OPS/HELP (layoff)
+    2025-10-01  cleo      departure       from OPS/HELP (resigned: Better pay)
+    2025-10-01  eli       departure       from ENG/WEB (unknown)
+    """
+  with_example(() => {
+    expect run_with_reasons(rows, "--changes", chart_rows) == prints(expected)
+  })
+}
+
+test "only the reason on a job that someone departs from counts" with scenarios {
+  rows = """
+    ada,WEB,intern,2025-06-02,2025-08-22,Term ended
+    ada,WEB,staff,2025-08-25,2026-01-30,
+    ben,HELP,staff,2025-01-06,2025-04-30,Promotion
+    ben,WEB,staff,2025-05-01,,Current
+    cleo,HELP,staff,2025-02-03,2025-03-14,Role cut
+    cleo,HELP,staff,2025-03-18,2025-11-28,manager
+    """
+  expected = """
+    Date        Employee  Change      Detail
+    2025-01-06  ben       hire        into OPS/HELP
+    2025-02-03  cleo      hire        into OPS/HELP
+    2025-03-15  cleo      departure   from OPS/HELP (layoff: Role cut)
+    2025-03-18  cleo      rehire      into OPS/HELP
+    2025-05-01  ben       transfer    from OPS/HELP to ENG/WEB
+    2025-06-02  ada       hire        into ENG/WEB
+    2025-08-25  ada       conversion  from intern to staff
+    2025-11-29  cleo      departure   from OPS/HELP (resigned: Manager)
+    2026-01-31  ada       departure   from ENG/WEB (unknown)
+    """
+  with_example(() => {
+    expect run_with_reasons(rows, "--changes --max-gap 2") == prints(expected)
+  })
+}
+
+test "mistakes in the reasons are reported with their file and line" with scenarios {
+  rows = """
+    ada,WEB,staff,2025-01-06,2025-05-30,Manager
+    ben,WEB,staff,2021-01-04,2022-05-31,Retired
+    """
+  with_example(() => {
+    expect run_with_reasons(rows)
+      == refusal(1, ["jobs.csv:3: the reason 'Retired' isn't in the list of reasons"])
+    expect run_with_reasons("ada,WEB,staff,2025-01-06,,Better pay")
+      == refusal(1, ["jobs.csv:2: the job has the leaving reason 'Better pay', but no end"])
+    expect run_with_reasons("ada,WEB,staff,2025-01-06,,", list: "{reasons_file}\nMANAGER,dismissed")
+      == refusal(1, ["reasons.csv:7: the reason 'MANAGER' is already on line 2"])
+    expect run_command("{example} --reasons x") == refusal(2, ["x: no such file or folder"])
   })
 }
 

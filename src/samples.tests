@@ -6,9 +6,20 @@ import ./edits
 import ./employment { Employment }
 import ./input { Rejected }
 import ./jobs
+import ./leaving
 
 pub const jobs_header = "employee,unit,type,start,end\n"
+pub const jobs_header_with_reason = "employee,unit,type,start,end,reason\n"
 pub const chart_header = "date,change,unit,name,parent,into\n"
+
+pub const reasons_file = """
+  reason,kind
+  Manager,resigned
+  Better pay,resigned
+  Failed probation,dismissed
+  Term ended,Planned
+  Role cut,layoff
+  """
 
 pub fn day(text: Str) -> Day { days.parse(text) else panic("a test's dates are valid") }
 
@@ -41,6 +52,12 @@ pub fn staff_of(
   max_gap: Size = 0,
 ) -> List<Employment> {
   classify.employments(jobs.read_spells("{jobs_header}{rows}", max_gap), org, day(as_of))
+}
+
+// These rows end with a reason.
+pub fn staff_with_reasons(org: Chart, rows: Str, max_gap: Size = 0) -> List<Employment> {
+  spells = jobs.read_spells("{jobs_header_with_reason}{rows}", max_gap, has_reasons: true)
+  classify.employments(spells, org, day("2026-12-31"), leaving.read_reasons(reasons_file))
 }
 
 pub fn year_2025() -> Period { Period { from: day("2025-01-01"), to: day("2025-12-31") } }
