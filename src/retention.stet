@@ -47,16 +47,19 @@ fn Milestone.day(self, start: Day) -> Day? {
   }
 }
 
-type Standing = too_recent | retained | lost
+type Standing = too_recent | retained | lost | cut_short
 
 // A recent hire who has already left is too recent as well. Counting that loss, without the
 // colleagues who may yet stay, would make retention look worse than it is.
 fn standing(person: Employment, milestone: Milestone, today: Day) -> Standing {
   day = milestone.day(person.start) else return :too_recent
-  if day > today { :too_recent } else if person.is_employed_on(day) { :retained } else { :lost }
+  if day > today { return :too_recent }
+  if person.is_employed_on(day) { return :retained }
+  if person.why_left.kind.is_loss { :lost } else { :cut_short }
 }
 
-// Of the starters who have had time to reach a milestone, how many did.
+// Of the starters who have had time to reach a milestone, and weren't cut short by a planned end or
+// a layoff, how many did.
 pub data Outcome { eligible: Tally = Tally.new(), retained: Tally = Tally.new() }
 
 spec fn is_starter(person: Employment, view: View, period: Period, row: Int) -> Bool {
@@ -72,6 +75,10 @@ pub spec fn left_before(person: Employment, milestone: Milestone) -> Bool {
   person.departure is some(gone) and not milestone.has_come(person.start, gone - 1)
 }
 
+spec fn is_cut_short(person: Employment, milestone: Milestone) -> Bool {
+  person.why_left.kind is :planned | :layoff and left_before(person, milestone)
+}
+
 // Says whether the whole organization's figures are right. No chart comes into them.
 pub spec fn has_totals(
   outcome: Outcome,
@@ -80,8 +87,11 @@ pub spec fn has_totals(
   milestone: Milestone,
   today: Day,
 ) -> Bool {
-  outcome.eligible.at(root)
-      == staff.count(person => period.has(person.start) and has_had_time(person, milestone, today))
+  outcome.eligible.at(root) == staff.count(
+    person => period.has(person.start)
+      and has_had_time(person, milestone, today)
+      and not is_cut_short(person, milestone)
+  )
     and outcome.retained.at(root) == staff.count(
       person => period.has(person.start)
         and has_had_time(person, milestone, today)
@@ -96,10 +106,12 @@ pub fn at_milestone(
   milestone: Milestone,
   today: Day,
 ) -> Outcome {
-  // Who is eligible depends on when they started, and not on whether they have left.
+  // Who is eligible depends on when they started. Only a planned end or a layoff changes that.
   claim every row: Int {
     result.eligible.at(row) == staff.count(
-      person => is_starter(person, view, period, row) and has_had_time(person, milestone, today)
+      person => is_starter(person, view, period, row)
+        and has_had_time(person, milestone, today)
+        and not is_cut_short(person, milestone)
     )
   }
 
@@ -108,6 +120,16 @@ pub fn at_milestone(
       person => is_starter(person, view, period, row)
         and has_had_time(person, milestone, today)
         and not left_before(person, milestone)
+    )
+  }
+
+  // A row is never blamed for a planned end or a layoff, or let off any other early departure.
+  claim every row: Int {
+    result.eligible.at(row) - result.retained.at(row) == staff.count(
+      person => is_starter(person, view, period, row)
+        and has_had_time(person, milestone, today)
+        and left_before(person, milestone)
+        and person.why_left.kind is :resigned | :dismissed | :unknown
     )
   }
 
@@ -124,7 +146,7 @@ pub fn at_milestone(
     if not period.has(person.start) { continue }
     row = view.row_of(person.hired_into)
     reached = standing(person, milestone, today)
-    if reached is not :too_recent { outcome.eligible.count_in(view.tree, row) }
+    if reached is :retained | :lost { outcome.eligible.count_in(view.tree, row) }
     if reached is :retained { outcome.retained.count_in(view.tree, row) }
   }
 

@@ -1,9 +1,18 @@
-import ./samples { chart_with, day, staff_of, year_2025 }
+import ./chart { Chart }
+import ./samples { chart_with, day, staff_of, staff_with_reasons, year_2025 }
 
-// Describes the starters of 2025 in one row, at each milestone.
 fn retention_of(job_rows: Str, today: Str = "2026-12-31", code: Str = "WEB") -> Text {
   org = chart_with("", today)
-  staff = staff_of(org, job_rows, today)
+  describe(staff_of(org, job_rows, today), org, today, code)
+}
+
+fn retention_with_reasons(job_rows: Str) -> Text {
+  org = chart_with("")
+  describe(staff_with_reasons(org, job_rows), org, "2026-12-31", "WEB")
+}
+
+// Describes the starters of 2025 in one row, at each milestone.
+fn describe(staff: [Employment], org: Chart, today: Str, code: Str) -> Text {
   view = views.todays_chart(org, day(today))
   row = view.labels.find_where(label => label.code == code) else panic("it's in the sample")
   shares = Milestone.all.map(milestone => {
@@ -41,6 +50,23 @@ test "a transfer or a conversion is no loss, and a later departure is the hiring
 test "a rehire starts again, and doesn't make up for the first departure" {
   expect retention_of("ann,WEB,staff,2025-01-01,2025-01-10\nann,WEB,staff,2025-01-20,")
     == "1/2 1/2 1/2 1/2, 1 early"
+}
+
+test "a planned end or a layoff counts at the milestones it reached, and at no others" {
+  reason = each("Term ended", "Role cut")
+  (end, expected) = each(
+    ("2025-01-30", "0/0 0/0 0/0 0/0, 1 early"),
+    ("2025-01-31", "1/1 0/0 0/0 0/0, 1 early"),
+    ("2025-12-31", "1/1 1/1 1/1 0/0, 1 early"),
+    ("2026-01-01", "1/1 1/1 1/1 1/1, 0 early"),
+  )
+  expect retention_with_reasons("ann,WEB,staff,2025-01-01,{end},{reason}") == expected
+}
+
+test "any other departure is a loss" {
+  reason = each("Manager", "Failed probation", "")
+  expect retention_with_reasons("ann,WEB,staff,2025-01-01,2025-01-31,{reason}")
+    == "1/1 0/1 0/1 0/1, 1 early"
 }
 
 test "only those who started in the period count" {
