@@ -13,7 +13,7 @@ spec fn starts_in(person: Employment, view: View, period: Period, row: Int) -> B
   period.has(person.start) and view.holds(row, person.hired_into)
 }
 
-spec fn departs_from(person: Employment, view: View, period: Period, row: Int) -> Bool {
+pub spec fn departs_from(person: Employment, view: View, period: Period, row: Int) -> Bool {
   person.departure is some(day) and period.has(day) and view.holds(row, person.last_place())
 }
 

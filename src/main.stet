@@ -88,7 +88,7 @@ fn run(options: Options) {
       :then => views.chart_of_the_time(org, period)
     }
 
-    Report(staff, view, period, as_of).as_text()
+    Report(staff, view, period, as_of, reasons).as_text()
   }
 
   io.with_stdout(print => print(output)) catch e { fail Failure.output_lost("{e}") }

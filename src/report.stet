@@ -1,8 +1,10 @@
 // Puts the figures into tables.
 import unicode
+import ./breakdown
 import ./days { Day, Period }
 import ./employment { Employment }
 import ./headcount { Headcount }
+import ./leaving { Kind, Reasons }
 import ./retention { Milestone, Outcome, has_totals, left_before }
 import ./tree { Tally }
 import ./views { View }
@@ -13,10 +15,20 @@ pub type Report {
   today: Day,
   movements: Headcount,
   early_departures: Tally,
-  outcomes: List<Outcome>,  // One for each milestone.
+  outcomes: List<Outcome>,    // One for each milestone.
+  explanation: Explanation?,  // It's none without --reasons.
 }
 
-pub fn Report.new(staff: [Employment], take view: View, period: Period, today: Day) -> Report {
+// Why people left. Each list has a tally for each kind.
+data Explanation { departures: List<Tally>, early_departures: List<Tally> }
+
+pub fn Report.new(
+  staff: [Employment],
+  take view: View,
+  period: Period,
+  today: Day,
+  reasons: Reasons?,
+) -> Report {
   // The figures that the table's columns pick out balance, on every row.
   claim every row: Int {
     figure(result.movements, :opening, row)
@@ -45,7 +57,12 @@ pub fn Report.new(staff: [Employment], take view: View, period: Period, today: D
   movements = headcount.count(staff, view, period)
   early_departures = retention.early_departures(staff, view, period)
   outcomes = Milestone.all.map(each => retention.at_milestone(staff, view, period, each, today))
-  Report { view, period, today, movements, early_departures, outcomes }
+  explanation = reasons.map(_ => Explanation {
+    departures: breakdown.by_kind(staff, view, period, :in_period),
+    early_departures: breakdown.by_kind(staff, view, period, :in_first_year),
+  })
+
+  Report { view, period, today, movements, early_departures, outcomes, explanation }
 }
 
 // A heading takes two lines, to keep the table narrow.
@@ -107,13 +124,22 @@ fn Report.shown_rows(self) -> List<(Int, Int)> {
 
 pub fn Report.as_text(self) -> Text {
   span = "from {days.show(@period.from)} to {days.show(@period.to)}"
-  [
+  text = [
     "Headcount {span}, under {@view.title}\n",
     @headcount_table(),
     "Retention of those who started {span}, as of {days.show(@today)}\n",
     @retention_table(),
     "Starters count for the unit that hired them, and only at milestones they've had time to reach.\n",
   ].join("\n")
+  explanation = @explanation else return text
+  text
+    + [
+      "Planned ends and layoffs are left out of the milestones that they cut short.\n",
+      "Why people left {span}\n",
+      @departures_table(explanation),
+      "Why those who started {span} left in their first year\n",
+      @early_departures_table(explanation),
+    ].join("\n")
 }
 
 fn Report.headcount_table(self) -> Text {
@@ -142,6 +168,36 @@ fn Report.retention_table(self) -> Text {
   }
 
   align(lines)
+}
+
+fn Report.departures_table(self, explanation: Explanation) -> Text {
+  var lines: List<List<Text>> = [kind_headings("Departures")]
+  for (row, depth) in @shown_rows() {
+    left = @movements.departures.at(row)
+    if left == 0 and row != tree.root { continue }
+    lines.push(line(@caption(row, depth), kind_cells(left, explanation.departures, row)))
+  }
+
+  align(lines)
+}
+
+fn Report.early_departures_table(self, explanation: Explanation) -> Text {
+  var lines: List<List<Text>> = [kind_headings("Left")]
+  for (row, depth) in @shown_rows() {
+    left = @early_departures.at(row)
+    if left == 0 and row != tree.root { continue }
+    lines.push(line(@caption(row, depth), kind_cells(left, explanation.early_departures, row)))
+  }
+
+  align(lines)
+}
+
+fn kind_headings(total_heading: Str) -> List<Text> {
+  line("Unit", [total_heading]) + Kind.all.map(kind => copy kind.title)
+}
+
+fn kind_cells(left: Int, by_kind: [Tally], row: Int) -> List<Text> {
+  [left.with_commas()] + by_kind.map(tally => tally.at(row).with_commas())
 }
 
 fn share(outcome: Outcome, row: Int) -> Text {

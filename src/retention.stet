@@ -62,7 +62,7 @@ fn standing(person: Employment, milestone: Milestone, today: Day) -> Standing {
 // a layoff, how many did.
 pub data Outcome { eligible: Tally = Tally.new(), retained: Tally = Tally.new() }
 
-spec fn is_starter(person: Employment, view: View, period: Period, row: Int) -> Bool {
+pub spec fn is_starter(person: Employment, view: View, period: Period, row: Int) -> Bool {
   period.from <= person.start <= period.to and view.holds(row, person.hired_into)
 }
 
@@ -171,7 +171,7 @@ pub fn early_departures(staff: [Employment], view: View, period: Period) -> Tall
   departures
 }
 
-fn left_early(person: Employment) -> Bool {
+pub fn left_early(person: Employment) -> Bool {
   gone = person.departure else return false
   anniversary = Milestone.year_1.day(person.start) else return true
   gone <= anniversary
