@@ -2,9 +2,9 @@
 import ./days { Period }
 import ./employment { Employment }
 import ./headcount { departs_from }
-import ./leaving { Kind, Leaving }
+import ./leaving { Kind, Reasons }
 import ./retention { is_starter, left_before }
-import ./tree { Tally, root }
+import ./tree { Leader, Tally }
 import ./views { View }
 
 // The headcount table's Departures, or the retention table's Left in first year.
@@ -60,4 +60,28 @@ fn count_kind(
   }
 
   tally
+}
+
+// Finds each row's commonest reason among those who resigned or were dismissed in their first year.
+// A leader's position is that reason's in the list.
+pub fn top_reasons(
+  staff: [Employment],
+  view: View,
+  period: Period,
+  reasons: Reasons,
+) -> Map<Int, Leader> {
+  tree.leaders(by_reason(staff, view, period, reasons))
+}
+
+fn by_reason(staff: [Employment], view: View, period: Period, reasons: Reasons) -> List<Tally> {
+  var tallies = List.filled(reasons.listed.size, Tally.new())
+  for person in staff {
+    if person.why_left.kind is :resigned | :dismissed
+        and person.why_left.reason is some(id)
+        and Leavers.in_first_year.row_of(person, view, period) is some(row) {
+      tallies[Int(id)].count_in(view.tree, row)
+    }
+  }
+
+  tallies
 }

@@ -317,13 +317,13 @@ test "two more tables say why people left" with scenarios {
 
     Why those who started from 2025-01-01 to 2026-12-31 left in their first year
 
-    Unit                       Left  Resigned  Dismissed  Unknown  Planned  Layoff
-    Whole organization            7         2          1        1        2       1
-      Engineering [ENG]           2         0          0        0        2       0
-        Web [WEB]                 2         0          0        0        2       0
-      Operations [OPS]            5         2          1        1        0       1
-        Field Service [FIELD]     2         0          0        1        0       1
-        Help Desk [HELP]          3         2          1        0        0       0
+    Unit                       Left  Resigned  Dismissed  Unknown  Planned  Layoff  Top reason
+    Whole organization            7         2          1        1        2       1  Better pay (2)
+      Engineering [ENG]           2         0          0        0        2       0  -
+        Web [WEB]                 2         0          0        0        2       0  -
+      Operations [OPS]            5         2          1        1        0       1  Better pay (2)
+        Field Service [FIELD]     2         0          0        1        0       1  -
+        Help Desk [HELP]          3         2          1        0        0       0  Better pay (2)
     """
   with_example(() => { expect run_with_reasons(rows) == prints(expected) })
 }
@@ -375,13 +375,13 @@ test "a milestone that only planned ends and layoffs would fill is empty" with s
 
     Why those who started from 2025-01-01 to 2026-12-31 left in their first year
 
-    Unit                       Left  Resigned  Dismissed  Unknown  Planned  Layoff
-    Whole organization            5         1          0        0        3       1
-      Engineering [ENG]           2         0          0        0        2       0
-        Web [WEB]                 2         0          0        0        2       0
-      Operations [OPS]            3         1          0        0        1       1
-        Field Service [FIELD]     2         1          0        0        0       1
-        Help Desk [HELP]          1         0          0        0        1       0
+    Unit                       Left  Resigned  Dismissed  Unknown  Planned  Layoff  Top reason
+    Whole organization            5         1          0        0        3       1  Manager (1)
+      Engineering [ENG]           2         0          0        0        2       0  -
+        Web [WEB]                 2         0          0        0        2       0  -
+      Operations [OPS]            3         1          0        0        1       1  Manager (1)
+        Field Service [FIELD]     2         1          0        0        0       1  Manager (1)
+        Help Desk [HELP]          1         0          0        0        1       0  -
     """
   with_example(() => { expect run_with_reasons(rows) == prints(expected) })
 }
@@ -436,14 +436,14 @@ test "a departure is explained where it happened, and an early one where they we
 
     Why those who started from 2025-01-01 to 2025-12-31 left in their first year
 
-    Unit                                          Left  Resigned  Dismissed  Unknown  Planned  Layoff
-    Whole organization                               6         4          2        0        0       0
-      Engineering [ENG]                              2         1          1        0        0       0
-        Field Service [FIELD]                        1         0          1        0        0       0
-        Web [WEB]                                    1         1          0        0        0       0
-      Operations [OPS]                               4         3          1        0        0       0
-        Field Service [FIELD] (until 2025-06-30)     2         1          1        0        0       0
-        Help Desk [HELP]                             2         2          0        0        0       0
+    Unit                                          Left  Resigned  Dismissed  Unknown  Planned  Layoff  Top reason
+    Whole organization                               6         4          2        0        0       0  Better pay (3)
+      Engineering [ENG]                              2         1          1        0        0       0  Better pay (1)
+        Field Service [FIELD]                        1         0          1        0        0       0  Failed probation (1)
+        Web [WEB]                                    1         1          0        0        0       0  Better pay (1)
+      Operations [OPS]                               4         3          1        0        0       0  Better pay (2)
+        Field Service [FIELD] (until 2025-06-30)     2         1          1        0        0       0  Better pay (1)
+        Help Desk [HELP]                             2         2          0        0        0       0  Manager (1)
     """
   with_example(() => {
     expect run_with_reasons(
@@ -451,6 +451,33 @@ test "a departure is explained where it happened, and an early one where they we
       "--from 2025-01-01 --to 2025-12-31 --chart then",
       "2025-07-01,move,FIELD,,ENG,",
     ) == prints(expected)
+  })
+}
+
+test "a tie for top reason goes to the one listed first, whoever left first" with scenarios {
+  rows = "ada,WEB,staff,2025-01-06,2025-02-28,conduct\nben,WEB,staff,2025-01-06,2025-03-31,pay"
+  (listed, top) =
+    each(("Pay,resigned\nConduct,dismissed", "Pay"), ("Conduct,dismissed\nPay,resigned", "Conduct"))
+  with_example(() => {
+    expect run_with_reasons(rows, list: "reason,kind\n{listed}").stdout.ends_with("  {top} (1)\n")
+  })
+}
+
+test "if nobody has left, only the whole organization is explained" with scenarios {
+  expected = """
+    Why people left from 2025-01-01 to 2026-12-31
+
+    Unit                Departures  Resigned  Dismissed  Unknown  Planned  Layoff
+    Whole organization           0         0          0        0        0       0
+
+    Why those who started from 2025-01-01 to 2026-12-31 left in their first year
+
+    Unit                Left  Resigned  Dismissed  Unknown  Planned  Layoff  Top reason
+    Whole organization     0         0          0        0        0       0  -
+    """
+  with_example(() => {
+    printed = run_with_reasons("ada,WEB,staff,2025-01-06,,", list: "reason,kind")
+    expect printed.stdout.ends_with("\n\n{expected}\n")
   })
 }
 

@@ -6,7 +6,7 @@ import ./employment { Employment }
 import ./headcount { Headcount }
 import ./leaving { Kind, Reasons }
 import ./retention { Milestone, Outcome, has_totals, left_before }
-import ./tree { Tally }
+import ./tree { Leader, Tally }
 import ./views { View }
 
 pub type Report {
@@ -19,8 +19,13 @@ pub type Report {
   explanation: Explanation?,  // It's none without --reasons.
 }
 
-// Why people left. Each list has a tally for each kind.
-data Explanation { departures: List<Tally>, early_departures: List<Tally> }
+// Why people left.
+data Explanation {
+  reasons: Reasons,
+  departures: List<Tally>,        // One for each kind.
+  early_departures: List<Tally>,  // The same.
+  top_reasons: Map<Int, Leader>,  // By row.
+}
 
 pub fn Report.new(
   staff: [Employment],
@@ -57,9 +62,11 @@ pub fn Report.new(
   movements = headcount.count(staff, view, period)
   early_departures = retention.early_departures(staff, view, period)
   outcomes = Milestone.all.map(each => retention.at_milestone(staff, view, period, each, today))
-  explanation = reasons.map(_ => Explanation {
+  explanation = reasons.map(list => Explanation {
+    reasons: list,
     departures: breakdown.by_kind(staff, view, period, :in_period),
     early_departures: breakdown.by_kind(staff, view, period, :in_first_year),
+    top_reasons: breakdown.top_reasons(staff, view, period, list),
   })
 
   Report { view, period, today, movements, early_departures, outcomes, explanation }
@@ -182,14 +189,20 @@ fn Report.departures_table(self, explanation: Explanation) -> Text {
 }
 
 fn Report.early_departures_table(self, explanation: Explanation) -> Text {
-  var lines: List<List<Text>> = [kind_headings("Left")]
+  var lines: List<List<Text>> = [kind_headings("Left") + ["Top reason"]]
   for (row, depth) in @shown_rows() {
     left = @early_departures.at(row)
     if left == 0 and row != tree.root { continue }
-    lines.push(line(@caption(row, depth), kind_cells(left, explanation.early_departures, row)))
+    counts = kind_cells(left, explanation.early_departures, row)
+    lines.push(line(@caption(row, depth), counts) + [explanation.top_reason(row)])
   }
 
-  align(lines)
+  align(lines, last: :left)
+}
+
+fn Explanation.top_reason(self, row: Int) -> Text {
+  top = @top_reasons.get(row) else return "-"
+  "{@reasons.listed[top.position].wording} ({top.count.with_commas()})"
 }
 
 fn kind_headings(total_heading: Str) -> List<Text> {
@@ -223,8 +236,9 @@ fn line(caption: Str, cells: [Text]) -> List<Text> {
 }
 
 // The captions are aligned to the left, and the figures to the right.
-fn align(lines: [List<Text>]) -> Text {
+fn align(lines: [List<Text>], last: unicode.Align = :right) -> Text {
   var alignments = List.filled(lines[0].size, unicode.Align.right)
   alignments[0] = :left
+  alignments[alignments.size - 1] = last
   unicode.format_table(lines, alignments)
 }

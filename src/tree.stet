@@ -113,6 +113,22 @@ pub fn Tally.count_in(edit self, tree: Tree, inner: Int) {
   @count_entry(tree, outside, inner)
 }
 
+// One of several tallies, and its number for a row.
+pub data Leader { position: Int, count: Int }
+
+// Finds the tally that's largest at each row, or the first of those that tie. A row where they're
+// all 0 has none.
+pub fn leaders(tallies: [Tally]) -> Map<Int, Leader> {
+  var found = Map<Int, Leader>()
+  for position, tally in tallies {
+    for row, count in tally.counts {
+      if count > (found.get(row)?.count else 0) { found[row] = Leader { position, count } }
+    }
+  }
+
+  found
+}
+
 // Lists each row, with its depth, ahead of the rows below it. Siblings are in order of `key`.
 pub fn Tree.in_reading_order<K: Ordered + Owned>(self, key: fn(Int) -> K) -> List<(Int, Int)> {
   var children = List.filled(@size(), List<Int>())
