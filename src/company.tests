@@ -1,4 +1,4 @@
-// A random company, simulated a day at a time. It writes the two input files as it goes, and keeps
+// A random company, simulated a day at a time. It writes the input files as it goes, and keeps
 // its own account of what happened. It uses none of the program's code.
 import random
 import time { Date }
@@ -19,9 +19,22 @@ pub data Event {
   is_across: Bool = false,  // It's a transfer that goes straight from yesterday's chart to today's.
 }
 
+// A departure. `job` is the position of the person's last job among their rows.
+pub data Exit { name: Text, job: Int, worker: Worker, date: Date, kind: Text, reason: Text }
+
+// Each has its kind. They aren't in order of either.
+pub const reasons: List<(Text, Text)> = [
+  ("Role cut", "layoff"),
+  ("Manager", "resigned"),
+  ("Conduct", "dismissed"),
+  ("Term ended", "planned"),
+  ("Better pay", "resigned"),
+]
+
 pub type Company {
   pub readonly states: List<State> = [],  // One for the end of each day on which anything happened.
   pub readonly events: List<Event> = [],
+  pub readonly exits: List<Exit> = [],
   pub readonly max_gap: Int,  // Its records are meant to be read with this --max-gap.
   chart_rows: List<Text> = [],
   job_rows: Map<Text, List<Text>> = Map(),     // A person's last row lacks its end while they work.
@@ -56,6 +69,26 @@ pub fn Company.chart_file(self) -> Text {
 
 pub fn Company.jobs_file(self) -> Text {
   "employee,unit,type,start,end\n{@job_rows.values().flat_map(rows => rows.reversed()).join("\n")}"
+}
+
+// A job that nobody departs from gets any reason that has to be ignored there.
+pub fn Company.jobs_file_with_reasons(self, edit rng: random.Rng) -> Text {
+  var text = "employee,unit,type,start,end,reason"
+  for name, rows in @job_rows {
+    for at, row in reverse rows {
+      ignored =
+        ["", "Current", "Role cut", "Manager"][rng.below(if at == rows.size - 1 { 2 } else { 4 })]
+      reason: Text =
+        @exits.first_where(exit => exit.name == name and exit.job == at)?.reason else ignored
+      text.add("\n{row},{if rng.below(2) == 0 { reason } else { reason.upper_ascii() }}")
+    }
+  }
+
+  text
+}
+
+pub fn reasons_file() -> Text {
+  "reason,kind\n{reasons.map(((reason, kind)) => "{reason},{kind}").join("\n")}"
 }
 
 pub fn State.route(self, code: Str) -> Route {
@@ -154,6 +187,7 @@ fn Company.work(edit self, name: Str, spin_offs: [(Text, Text)]) {
   before = @now.workers[name]
   if @rng.below(7) == 0 {
     @note("departure", before.route, [])
+    @note_exit(name, before)
     @end_job(name, later(@now.date, -1))
     @last_change[name] = @now.date
     _ = @now.workers.swap_remove(name)
@@ -230,6 +264,13 @@ fn Company.start_job(edit self, name: Str, code: Str, job_type: Str, start: Date
 fn Company.end_job(edit self, name: Str, last_day: Date) {
   edit rows = @job_rows[name]
   rows[rows.size - 1].add("{last_day}")
+}
+
+fn Company.note_exit(edit self, name: Str, worker: Worker) {
+  team = @now.teams[worker.route[worker.route.size - 1]]
+  unstated: (Text, Text) = ("", if team.is_open or team.heirs != [] { "unknown" } else { "layoff" })
+  (reason, kind) = if @rng.below(3) == 0 { unstated } else { reasons[@rng.below(reasons.size)] }
+  @exits.push(Exit { name, job: @job_rows[name].size - 1, worker, date: @now.date, kind, reason })
 }
 
 fn Company.note(edit self, kind: Str, from: [Text], to: [Text]) {

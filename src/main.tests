@@ -654,6 +654,50 @@ test "the whole report matches a slow model" (seed: u32, lead: Gap, length: Gap,
   })
 }
 
+test "the report with reasons matches the slow model too" (
+  seed: u32,
+  lead: Gap,
+  length: Gap,
+  wait: Gap,
+) with scenarios {
+  simulated = simulate_company(seed)
+  from = later(simulated.states[0].date, lead)
+  to = later(from, length)
+  today = later(to, wait)
+  var rng = random.new(seed), files = files_of(simulated)
+  files["jobs.csv"] = with_clutter(simulated.jobs_file_with_reasons(edit rng), edit rng)
+  files["reasons.csv"] = with_clutter(company.reasons_file(), edit rng)
+  with_example(() => {
+    var totals = List<List<Text>>()
+    for which in ["today", "then"] {
+      options =
+        "--max-gap {simulated.max_gap} --from {from} --to {to} --as-of {today} --chart {which}"
+      printed = run_on_files(files, "{options} --reasons reasons.csv")
+      expect printed.stderr == ""
+      tables = model.printed_tables(printed.stdout)
+      question = model.Question {
+        from,
+        to,
+        today,
+        is_todays_chart: which == "today",
+        has_reasons: true,
+      }
+
+      expect tables == model.expected_tables(simulated, question)
+
+      // The column alone changes nothing, and the option leaves the headcount table as it was.
+      plain = run_on_files(files_of(simulated), options)
+      expect run_on_files(files, options) == plain
+      expect printed.stdout.cut_text("Retention of").0 == plain.stdout.cut_text("Retention of").0
+
+      all_four = [tables.headcount, tables.retention, tables.why_left, tables.why_left_early]
+      totals.push(all_four.map(rows => rows.values()[0]))
+    }
+
+    expect totals[0] == totals[1]
+  })
+}
+
 test "the order of the rows in the files changes nothing in the report" (seed: u32) with scenarios {
   company = simulate_company(seed)
   with_example(() => {

@@ -1,12 +1,23 @@
 // Works out the report for a simulated company, slowly and straight from README.md's words. It uses
 // none of the program's code.
 import time { Date }
-import ./company { Company, Event, Route, State, later }
+import ./company { Company, Event, Exit, Route, State, later, reasons }
 
-pub data Question { from: Date, to: Date, today: Date, is_todays_chart: Bool }
+pub data Question {
+  from: Date,
+  to: Date,
+  today: Date,
+  is_todays_chart: Bool,
+  has_reasons: Bool = false,
+}
 
 // Maps each row's route to its caption and its cells, with single spaces between them.
-pub data Tables { headcount: Map<Route, Text> = Map(), retention: Map<Route, Text> = Map() }
+pub data Tables {
+  headcount: Map<Route, Text> = Map(),
+  retention: Map<Route, Text> = Map(),
+  why_left: Map<Route, Text> = Map(),
+  why_left_early: Map<Route, Text> = Map(),
+}
 
 pub fn expected_tables(company: Company, question: Question) -> Tables {
   model = Model { company, question, today: state_on(company, question.today) }
@@ -27,6 +38,17 @@ pub fn expected_tables(company: Company, question: Question) -> Tables {
     cells = model.retention(row)
     if row.size == 1 or cells[0] != "0" {
       tables.retention[row] = "{model.caption(row)} {cells.join(" ")}"
+    }
+
+    if not question.has_reasons { continue }
+    exits = model.exits(row)
+    if row.size == 1 or exits != [] {
+      tables.why_left[row] = "{model.caption(row)} {by_kind(exits)}"
+    }
+
+    early = model.early_exits(row)
+    if row.size == 1 or early != [] {
+      tables.why_left_early[row] = "{model.caption(row)} {by_kind(early)} {top_reason(early)}"
     }
   }
 
@@ -139,7 +161,7 @@ fn Model.headcount(self, row: Route) -> List<Int> {
     + ["transfer", "conversion"].map(kind => @happened(row, kind, true, true))
 }
 
-fn Model.retention(self, row: Route) -> List<Text> {
+fn Model.starters(self, row: Route) -> List<(Text, Date)> {
   var starters = List<(Text, Date)>()
   for state in @company.states {
     if not @question.from <= state.date <= @question.to { continue }
@@ -150,13 +172,55 @@ fn Model.retention(self, row: Route) -> List<Text> {
     }
   }
 
-  early = starters.count(((name, start)) => {
+  starters
+}
+
+fn Model.exits(self, row: Route) -> List<Exit> {
+  @company.exits.filter(
+    exit => @question.from <= exit.date <= @question.to and @holds(row, exit.worker.route)
+  )
+}
+
+fn Model.early_exits(self, row: Route) -> List<Exit> {
+  early = @starters(row).filter(((name, start)) => {
     not @is_still_here(name, start, min(milestones(start)[3], @question.today))
   })
 
-  var cells: List<Text> = ["{starters.size}", "{early}"]
+  early.map(((name, start)) => @exit_of(name, start))
+}
+
+fn Model.exit_of(self, name: Str, start: Date) -> Exit {
+  @company.exits.first_where(exit => exit.name == name and exit.worker.started == start)
+    else panic("they have left")
+}
+
+fn by_kind(exits: [Exit]) -> Text {
+  kinds = ["resigned", "dismissed", "unknown", "planned", "layoff"]
+  "{exits.size} {kinds.map(kind => "{exits.count(exit => exit.kind == kind)}").join(" ")}"
+}
+
+fn top_reason(exits: [Exit]) -> Text {
+  counted = exits.filter(exit => exit.kind == "resigned" or exit.kind == "dismissed")
+  for count in reverse 1..=counted.size {
+    for (reason, _) in reasons {
+      if counted.count(exit => exit.reason == reason) == count { return "{reason} ({count})" }
+    }
+  }
+
+  "-"
+}
+
+fn Model.is_judged(self, name: Str, start: Date, date: Date) -> Bool {
+  if date > @question.today { return false }
+  if not @question.has_reasons or @is_still_here(name, start, date) { return true }
+  @exit_of(name, start).kind is not "planned" | "layoff"
+}
+
+fn Model.retention(self, row: Route) -> List<Text> {
+  starters = @starters(row)
+  var cells: List<Text> = ["{starters.size}", "{@early_exits(row).size}"]
   for at in 0..4 {
-    due = starters.filter(((_, start)) => milestones(start)[at] <= @question.today)
+    due = starters.filter(((name, start)) => @is_judged(name, start, milestones(start)[at]))
     stayed = due.count(((name, start)) => @is_still_here(name, start, milestones(start)[at]))
     if due.is_empty() {
       cells.push("-")
@@ -180,12 +244,22 @@ fn milestones(start: Date) -> List<Date> {
 // Reads a printed report back. A row is known by its code, since names repeat.
 pub fn printed_tables(report: Str) -> Tables {
   sections = report.split_text("\n\n")
-  Tables { headcount: read_table(sections[1]), retention: read_table(sections[3]) }
+  var tables = Tables {
+    headcount: read_table(sections[1], 2),
+    retention: read_table(sections[3], 2),
+  }
+
+  if sections.size > 5 {
+    tables.why_left = read_table(sections[6], 1)
+    tables.why_left_early = read_table(sections[8], 1)
+  }
+
+  tables
 }
 
-fn read_table(text: Str) -> Map<Route, Text> {
+fn read_table(text: Str, heading_lines: Int) -> Map<Route, Text> {
   var rows = Map<Route, Text>(), route = Route()
-  for line in text.lines()[2..] {
+  for line in text.lines()[heading_lines..] {
     route.truncate(line.skip(0, " ") / 2)
     route.push(if line.cut('[').1 is some(rest) { rest.cut(']').0 } else { "Whole" })
     expect not rows.has(route)
