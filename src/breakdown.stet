@@ -34,8 +34,52 @@ fn Leavers.row_of(self, person: Employment, view: View, period: Period) -> Int? 
   }
 }
 
+spec fn Leavers.of_kind(
+  self,
+  staff: [Employment],
+  view: View,
+  period: Period,
+  row: Int,
+  kind: Kind,
+) -> Int {
+  staff.count(person => @includes(person, view, period, row) and person.why_left.kind == kind)
+}
+
+proof fn kinds_add_up(staff: [Employment], view: View, period: Period, leavers: Leavers, row: Int) {
+  claim leavers.of_kind(staff, view, period, row, :resigned)
+      + leavers.of_kind(staff, view, period, row, :dismissed)
+      + leavers.of_kind(staff, view, period, row, :unknown)
+      + leavers.of_kind(staff, view, period, row, :planned)
+      + leavers.of_kind(staff, view, period, row, :layoff)
+    == staff.count(person => leavers.includes(person, view, period, row))
+
+  if not staff.is_empty() {
+    kinds_add_up(staff[..staff.size - 1], view, period, leavers, row)
+  }
+}
+
+// Adds up a row's five kinds.
+pub spec fn all_kinds(tallies: [Tally], row: Int) -> Int? {
+  [resigned, dismissed, unknown, planned, layoff] = tallies else return none
+  resigned.at(row) + dismissed.at(row) + unknown.at(row) + planned.at(row) + layoff.at(row)
+}
+
 // Returns a tally for each kind.
 pub fn by_kind(staff: [Employment], view: View, period: Period, leavers: Leavers) -> List<Tally> {
+  claim result.size == Kind.all.size
+  claim every at, tally in result {
+    every row: Int {
+      tally.at(row) == leavers.of_kind(staff, view, period, row, Kind.all[at])
+    }
+  }
+
+  // Nobody is missed, or counted under two kinds.
+  claim every row: Int {
+    all_kinds(result, row) == staff.count(person => leavers.includes(person, view, period, row))
+  } by {
+    kinds_add_up(staff, view, period, leavers, row)
+  }
+
   Kind.all.map(kind => count_kind(staff, view, period, leavers, kind))
 }
 
@@ -47,9 +91,7 @@ fn count_kind(
   kind: Kind,
 ) -> Tally {
   claim every row: Int {
-    result.at(row) == staff.count(
-      person => leavers.includes(person, view, period, row) and person.why_left.kind == kind
-    )
+    result.at(row) == leavers.of_kind(staff, view, period, row, kind)
   }
 
   var tally = Tally.new()
@@ -62,6 +104,29 @@ fn count_kind(
   tally
 }
 
+// For each listed reason, how many of a row's starters resigned or were dismissed for it in their
+// first year.
+pub spec fn reason_counts(
+  staff: [Employment],
+  view: View,
+  period: Period,
+  reasons: Reasons,
+  row: Int,
+) -> [Int] {
+  range_list(0, reasons.listed.size).map(
+    position => staff.count(
+      person => Leavers.in_first_year.includes(person, view, period, row)
+        and is_lost_for(person, position)
+    )
+  )
+}
+
+pub spec fn is_lost_for(person: Employment, position: Int) -> Bool {
+  person.why_left.kind is :resigned | :dismissed
+    and person.why_left.reason is some(id)
+    and Int(id) == position
+}
+
 // Finds each row's commonest reason among those who resigned or were dismissed in their first year.
 // A leader's position is that reason's in the list.
 pub fn top_reasons(
@@ -70,10 +135,24 @@ pub fn top_reasons(
   period: Period,
   reasons: Reasons,
 ) -> Map<Int, Leader> {
+  claim every row: Int {
+    tree.is_leader(result.get(row), reason_counts(staff, view, period, reasons, row))
+  }
+
   tree.leaders(by_reason(staff, view, period, reasons))
 }
 
 fn by_reason(staff: [Employment], view: View, period: Period, reasons: Reasons) -> List<Tally> {
+  claim result.size == reasons.listed.size
+  claim every position, tally in result {
+    every row: Int {
+      tally.at(row) == staff.count(
+        person => Leavers.in_first_year.includes(person, view, period, row)
+          and is_lost_for(person, position)
+      )
+    }
+  }
+
   var tallies = List.filled(reasons.listed.size, Tally.new())
   for person in staff {
     if person.why_left.kind is :resigned | :dismissed

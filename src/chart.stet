@@ -52,6 +52,14 @@ pub spec fn Chart.is_place_of(self, place: PlaceId, code: Str) -> Bool {
   @places.get(Int(place)) is some(found) and @units.get(Int(found.unit))?.code == code
 }
 
+// Says whether this place's unit closes on this day.
+pub spec fn Chart.closes_on(self, place: PlaceId, day: Day) -> Bool {
+  @places.get(Int(place)) is some(found)
+    and @units.get(Int(found.unit))?.ending is some(ending)
+    and ending.day == day
+    and ending.value is :closed
+}
+
 pub fn Chart.find(self, code: Str) -> UnitId? { @by_code.get(code) }
 
 // Lists the units that hold a place, from the top down to its own.

@@ -47,6 +47,23 @@ pub fn employments(
     }
   }
 
+  // A wrong reason is never accepted, whatever its date.
+  claim if succeeds and reasons is some(list) {
+    every spell in spells { has_fitting_reason(spell, list) }
+  }
+
+  // Each departure's kind comes from the last job of its own spell, or else from a closure.
+  claim if succeeds and reasons is some(list) {
+    every person in result {
+      any spell in spells { is_explained_by(person, spell, org, list) }
+    }
+  }
+
+  // Without the list, no departure is excused.
+  claim if succeeds and reasons is none {
+    every person in result { person.why_left.kind == :unknown }
+  }
+
   var classified = List<Employment>(), problems = List<Problem>()
   for at, spell in spells {
     invariant if problems.is_empty() { has_same_dates(classified, spells[..at], as_of) }

@@ -1,11 +1,11 @@
 // Puts the figures into tables.
 import unicode
-import ./breakdown
+import ./breakdown { all_kinds }
 import ./days { Day, Period }
 import ./employment { Employment }
-import ./headcount { Headcount }
+import ./headcount { Headcount, departs_from }
 import ./leaving { Kind, Reasons }
-import ./retention { Milestone, Outcome, has_totals, left_before }
+import ./retention { Milestone, Outcome, has_totals, is_starter, left_before }
 import ./tree { Leader, Tally }
 import ./views { View }
 
@@ -25,6 +25,56 @@ data Explanation {
   departures: List<Tally>,        // One for each kind.
   early_departures: List<Tally>,  // The same.
   top_reasons: Map<Int, Leader>,  // By row.
+}
+
+fn Explanation.new(
+  staff: [Employment],
+  view: View,
+  period: Period,
+  reasons: Reasons,
+) -> Explanation {
+  claim result.has_totals(staff, period)
+  claim every row: Int {
+    all_kinds(result.departures, row)
+      == staff.count(person => departs_from(person, view, period, row))
+  }
+
+  claim every row: Int {
+    all_kinds(result.early_departures, row) == staff.count(
+      person => is_starter(person, view, period, row) and left_before(person, :year_1)
+    )
+  }
+
+  Explanation {
+    reasons,
+    departures: breakdown.by_kind(staff, view, period, :in_period),
+    early_departures: breakdown.by_kind(staff, view, period, :in_first_year),
+    top_reasons: breakdown.top_reasons(staff, view, period, reasons),
+  }
+}
+
+// Says whether the whole organization's figures are right. No chart comes into them.
+spec fn Explanation.has_totals(self, staff: [Employment], period: Period) -> Bool {
+  counts = range_list(0, @reasons.listed.size).map(
+    position => staff.count(
+      person => period.has(person.start)
+        and left_before(person, :year_1)
+        and breakdown.is_lost_for(person, position)
+    )
+  )
+
+  tree.is_leader(@top_reasons.get(tree.root), counts) and every at, kind in Kind.all {
+    @departures.get(at) is some(left)
+      and @early_departures.get(at) is some(early)
+      and left.at(tree.root) == staff.count(
+        person => person.departure is some(day) and period.has(day) and person.why_left.kind == kind
+      )
+      and early.at(tree.root) == staff.count(
+        person => period.has(person.start)
+          and left_before(person, :year_1)
+          and person.why_left.kind == kind
+      )
+  }
 }
 
 pub fn Report.new(
@@ -59,15 +109,26 @@ pub fn Report.new(
     has_totals(outcome, staff, period, Milestone.all[at], today)
   }
 
+  // On every row, the five kinds add up to the figure that they divide.
+  claim (result.explanation is none) == (reasons is none)
+  claim if result.explanation is some(why) {
+    every row: Int {
+      all_kinds(why.departures, row) == figure(result.movements, :departures, row)
+        and all_kinds(why.early_departures, row) == result.early_departures.at(row)
+    }
+  }
+
+  // Nor does the view come into the whole organization's kinds, or its top reason.
+  claim if result.explanation is some(why) { why.has_totals(staff, period) }
+
   movements = headcount.count(staff, view, period)
   early_departures = retention.early_departures(staff, view, period)
   outcomes = Milestone.all.map(each => retention.at_milestone(staff, view, period, each, today))
-  explanation = reasons.map(list => Explanation {
-    reasons: list,
-    departures: breakdown.by_kind(staff, view, period, :in_period),
-    early_departures: breakdown.by_kind(staff, view, period, :in_first_year),
-    top_reasons: breakdown.top_reasons(staff, view, period, list),
-  })
+  explanation: Explanation? = if reasons is some(list) {
+    Explanation(staff, view, period, list)
+  } else {
+    none
+  }
 
   Report { view, period, today, movements, early_departures, outcomes, explanation }
 }

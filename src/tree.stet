@@ -116,9 +116,21 @@ pub fn Tally.count_in(edit self, tree: Tree, inner: Int) {
 // One of several tallies, and its number for a row.
 pub data Leader { position: Int, count: Int }
 
-// Finds the tally that's largest at each row, or the first of those that tie. A row where they're
-// all 0 has none.
+// Says whether this is the largest of the counts, or the first of those that tie. There's none if
+// nothing was counted.
+pub spec fn is_leader(leader: Leader?, counts: [Int]) -> Bool {
+  top = leader else return every count in counts { count <= 0 }
+  top.count > 0 and counts.get(top.position) == top.count and every at, count in counts {
+    if at < top.position { count < top.count } else { count <= top.count }
+  }
+}
+
+// Finds the tally that leads at each row.
 pub fn leaders(tallies: [Tally]) -> Map<Int, Leader> {
+  claim every row: Int {
+    is_leader(result.get(row), tallies.map(tally => tally.at(row)))
+  }
+
   var found = Map<Int, Leader>()
   for position, tally in tallies {
     for row, count in tally.counts {
