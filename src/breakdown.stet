@@ -45,19 +45,6 @@ spec fn Leavers.of_kind(
   staff.count(person => @includes(person, view, period, row) and person.why_left.kind == kind)
 }
 
-proof fn kinds_add_up(staff: [Employment], view: View, period: Period, leavers: Leavers, row: Int) {
-  claim leavers.of_kind(staff, view, period, row, :resigned)
-      + leavers.of_kind(staff, view, period, row, :dismissed)
-      + leavers.of_kind(staff, view, period, row, :unknown)
-      + leavers.of_kind(staff, view, period, row, :planned)
-      + leavers.of_kind(staff, view, period, row, :layoff)
-    == staff.count(person => leavers.includes(person, view, period, row))
-
-  if not staff.is_empty() {
-    kinds_add_up(staff[..staff.size - 1], view, period, leavers, row)
-  }
-}
-
 // Adds up a row's five kinds.
 pub spec fn all_kinds(tallies: [Tally], row: Int) -> Int? {
   [resigned, dismissed, unknown, planned, layoff] = tallies else return none
@@ -76,8 +63,6 @@ pub fn by_kind(staff: [Employment], view: View, period: Period, leavers: Leavers
   // Nobody is missed, or counted under two kinds.
   claim every row: Int {
     all_kinds(result, row) == staff.count(person => leavers.includes(person, view, period, row))
-  } by {
-    kinds_add_up(staff, view, period, leavers, row)
   }
 
   Kind.all.map(kind => count_kind(staff, view, period, leavers, kind))

@@ -67,6 +67,8 @@ pub fn employments(
   var classified = List<Employment>(), problems = List<Problem>()
   for at, spell in spells {
     invariant if problems.is_empty() { has_same_dates(classified, spells[..at], as_of) }
+
+    // This is why nobody is counted twice: they have left before any later spell of theirs begins.
     invariant every person in classified {
       every later in at..spells.size { is_gone_before(person, spells[later], as_of) }
     }
