@@ -47,6 +47,7 @@ the chart of the time, and the changes behind them:
 | `--to DATE` | The period's last day, which can't be after today. | today |
 | `--as-of DATE` | Take this date to be today. Nothing later is counted, though a later job can bridge a gap that has begun. | the computer's date |
 | `--max-gap DAYS` | Count up to this many days between two jobs as employed. 2 bridges a weekend. | 0 |
+| `--reasons FILE` | Say why people left, and don't count planned ends or layoffs as losses. See "Why people left". | |
 | `--changes` | List each change in the period and its kind, in place of the report. | |
 
 It exits with 1 for mistakes in the records, which it lists by file and line, with 2 for a wrong
@@ -107,6 +108,53 @@ chart of the time, that unit's rows and those above them count a Reorg out or Re
 or joins them, as for their colleagues. Those of them that hold the person afterward count a Transfer within.
 Only the rows below count the Transfer out and Transfer in.
 
+## Why people left
+    out/retention example/jobs.csv example/chart.csv --as-of 2026-12-31 --reasons example/reasons.csv
+
+**Reasons** is a third file, read like the other two, with the columns `reason`, in your own wording, and `kind`:
+`resigned`, `dismissed`, `planned` (a term ran its course) or `layoff`. Both ignore case. An empty cell, another
+kind or a repeated reason is refused. The jobs file then needs a `reason` column too:
+
+| On | A listed reason | An unlisted one | An empty cell |
+|-|-|-|-|
+| a job that the person departs from | gives the departure its kind | is refused, whatever its date | is `layoff` if the departure is dated on the day that their unit, after any mergers, closes, and otherwise `unknown` |
+| their last job, if it has no end | is refused | is ignored | is ignored |
+| any other job, even before a bridged gap | is ignored | is ignored | is ignored |
+
+Resigned, dismissed and unknown are losses. Someone whose departure is planned or a layoff counts as still here
+at the milestones that they were employed on, and is left out of both figures at the others. Started, Left in
+first year and the headcount table don't change.
+
+**Few people may remain in a late milestone,** so read the counts beside its percentage. A team that hired
+twenty summer interns and one permanent employee can show 1/1 100% at a year.
+
+Two more tables follow the report:
+
+```
+Why people left from 2025-01-01 to 2026-12-31
+
+Unit                                   Departures  Resigned  Dismissed  Unknown  Planned  Layoff
+Whole organization                              4         1          1        1        0       1
+  Engineering [ENG]                             1         1          0        0        0       0
+    Product [PROD] (split 2025-07-01)           1         1          0        0        0       0
+  Operations [OPS]                              3         0          1        1        0       1
+    Customer Care [HELP]                        3         0          1        1        0       1
+
+Why those who started from 2025-01-01 to 2026-12-31 left in their first year
+
+Unit                                   Left  Resigned  Dismissed  Unknown  Planned  Layoff  Top reason
+Whole organization                        4         1          1        1        0       1  Better pay (1)
+  Engineering [ENG]                       1         1          0        0        0       0  Better pay (1)
+    Product [PROD] (split 2025-07-01)     1         1          0        0        0       0  Better pay (1)
+  Operations [OPS]                        3         0          1        1        0       1  Failed probation (1)
+    Customer Care [HELP]                  3         0          1        1        0       1  Failed probation (1)
+```
+
+The first divides up the headcount table's Departures. The second divides up Left in first year, so it goes by
+the hiring unit and runs until today. Units whose total is 0 are left out. **Top reason** is the commonest among
+the row's resigned and dismissed, and a tie goes to the one listed first. In `--changes`, a departure ends with
+its kind and any reason, as in `from OPS/HELP (resigned: Better pay)`. Reasons print as the list spells them.
+
 ## What's proved, and what's tested
 The proofs start from the rows of the jobs file once they've been parsed, and stop at the figures, before
 they're printed. They don't rule out a crash.
@@ -123,6 +171,10 @@ they're printed. They don't rule out a crash.
 - Every job that has begun started in a unit that was open that day.
 - Each hire, transfer and conversion has a job record that starts on its day, and a hire or a transfer
   leads to the unit that the record names. So the chart alone never makes one.
+- With `--reasons`, a departure has the kind of the listed reason that was found for its last job. If that cell is
+  empty, it's a layoff just when the unit that the person was last placed in closes that day, and otherwise unknown.
+  No job that someone departs from has an unlisted reason, and no last job without an end has a listed one.
+  Finding a reason in the list is only tested. Without `--reasons`, every departure is unknown.
 
 **Proved of the counting,** for any classified history and any tree of rows:
 - On every row, opening headcount plus arrivals minus departures equals closing headcount. Both ends
@@ -132,11 +184,15 @@ they're printed. They don't rule out a crash.
   goes in the column for its cause and direction, except that a transfer counts as a Reorg for the rows
   of a unit that holds both of its ends, and those above them.
 - However many rows a unit has, none counts a Transfer in or out unless a transfer joins or leaves the unit.
-- A milestone counts exactly the starters for whom its day has come, whether or not they have left, and
-  counts as retained those employed on that day. That day is 30 days, 90 days, 6 calendar months (181 to
+- A milestone counts exactly the starters for whom its day has come, except those whom a planned end or a
+  layoff cut short, and counts as retained those employed on that day. So its losses are exactly the resigned,
+  dismissed and unknown among them who had gone by then. That day is 30 days, 90 days, 6 calendar months (181 to
   184 days) or 12 calendar months (365 or 366 days) after the start.
+- On every row of the two tables of why people left, each kind counts exactly its own departures, and the five add
+  up to Departures, or to Left in first year. Top reason and its count are as "Why people left" says, ties included.
 - A percentage is rounded to the nearest, except that 100% always means everyone, and 0% nobody.
-- None of the whole organization's counts, in either table, depends on which chart is chosen.
+- None of the whole organization's counts, in any of the four tables, depends on which chart is chosen. Nor does
+  its top reason.
 
 **Checked on every run:** that a person's moves are in order, and fall within their employment.
 
@@ -152,9 +208,13 @@ they're printed. They don't rule out a crash.
 - That such a transfer makes no detour. It may be recorded as two moves, which the proofs count one at a time.
   So each unit's arrivals and departures are also compared with who really came or went that day, and a unit
   that holds the person on both days has to count no Transfer in or out.
+- Reading the list of reasons, matching them in any case, and accepting every reason that should be accepted or
+  ignored. That reasons never change the headcount table: random companies are run with and without them, and both
+  reports are compared with the model below.
 - Which rows each chart has, which units they hold and what they're called, and the printing. That includes
   which rows are left out, which heading each figure goes under, and adding up Started. Beside the
   examples, the printed report is compared with a slow, separate model on random companies, whose units
   are renamed and share names, and whose jobs have gaps for `--max-gap` to bridge.
 
-test/large.py runs 600,000 job records in 5,000 teams, for which a report takes about a second and 250 MB.
+test/large.py runs 600,000 job records in 5,000 teams, for which a report takes about a second and 270 MB,
+or 290 MB with a list of 800 reasons.

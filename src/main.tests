@@ -9,13 +9,19 @@ import ./slips { Slip, with_clutter, with_malformed_rows, with_slip }
 
 const example_jobs: [u8] = embed "../example/jobs.csv"
 const example_chart: [u8] = embed "../example/chart.csv"
+const example_reasons: [u8] = embed "../example/reasons.csv"
 const report_today: [u8] = embed "../example/today.txt"
 const report_then: [u8] = embed "../example/then.txt"
+const report_why: [u8] = embed "../example/why.txt"
 
 const example = "jobs.csv chart.csv --as-of 2026-12-31"
 
 fn with_example(scene: fn()) {
-  files = [("jobs.csv", example_jobs), ("chart.csv", example_chart)]
+  files = [
+    ("jobs.csv", example_jobs),
+    ("chart.csv", example_chart),
+    ("reasons.csv", example_reasons),
+  ]
   scenarios.run(main, autostart: false, files: files, scene)
 }
 
@@ -30,6 +36,13 @@ test "the example under each chart" with scenarios {
     expect run_command(example) == CommandResult { stdout: report_today.utf8_lossy() }
     expect run_command("{example} --chart then")
       == CommandResult { stdout: report_then.utf8_lossy() }
+  })
+}
+
+test "the example with its reasons" with scenarios {
+  with_example(() => {
+    expect run_command("{example} --reasons reasons.csv")
+      == CommandResult { stdout: report_why.utf8_lossy() }
   })
 }
 
