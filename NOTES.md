@@ -1,7 +1,10 @@
 # Notes
 
 ## Open questions
-None.
+- Should the Together row count someone who is in it on two days running as having stayed, even if `--changes` takes
+  them outside it in between? Say that WEB moves from ENG to OPS on the day that someone transfers from WEB to HELP.
+  Under `--chart then`, ENG has a Reorg out and HELP a Transfer in. The ticket doesn't say what `--together ENG,HELP`
+  has. It counts one Transfer within, as rules 2 and 8 would for a unit (rule 15).
 
 ## Rules that must always hold
 1. On every row, opening headcount plus arrivals minus departures equals closing headcount.
@@ -23,6 +26,11 @@ None.
     milestone whose day has come.
 11. Reasons never change the headcount table, and the whole organization's row in all four tables is the same
     under both charts.
+12. `--together` never adds, drops or reorders any other row, or changes its figures.
+13. The order of its codes changes nothing but the caption.
+14. For one listed unit that has one row in the headcount table, the Together row has the same figures as that
+    unit's, in every table and under either chart.
+15. The Together row counts nobody twice, and never gains or loses someone who is in it on both days, or on neither.
 
 ## Other rules
 - Employee ids and unit codes are compared exactly, apart from spaces around them. Job types, leaving reasons
@@ -76,3 +84,6 @@ None.
 - The units under one parent are listed by name, ignoring case, and then by code.
 - Under the chart of the time, a row has the unit's name on its last day in that place, or the period's
   if that's sooner. "was" gives its name before the period, if that differs, and "until" that last day.
+- The codes of `--together` are looked up once the files have been accepted, so a mistake in the records is reported
+  ahead of an unknown or merged unit. Only the first wrong code is named.
+- A code with a comma in it can't be given to `--together`.
