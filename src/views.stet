@@ -5,11 +5,17 @@ import ./tree { Tree, holding_is_transitive, outside, root }
 
 pub data Label { code: Text, name: Text, notes: List<Text> = [] }
 
+// What a row stands for.
+type Subject = everyone | together | unit(UnitId)
+
+// In a view that `View.gathering` made, this row holds the listed units.
+pub const together_row = 1
+
 pub type View {
   pub readonly title: Text,
   pub readonly tree: Tree,
   pub readonly labels: List<Label>,
-  units: List<UnitId?>,  // The unit for each row. The whole organization has none.
+  units: List<Subject>,  // The unit for each row.
   rows: List<Int>,       // The row for each place.
   has_one_row_per_unit: Bool,
 } where units.size == tree.size() and every row in rows { root <= row < tree.size() }
@@ -23,7 +29,7 @@ fn View.new(
   title: Str,
   take rows_tree: Tree,
   take labels: List<Label>,
-  take units: List<UnitId?>,
+  take units: List<Subject>,
   take rows: List<Int>,
 ) -> View {
   has_one_row_per_unit = Set.of(units).size == units.size
@@ -44,7 +50,7 @@ pub spec fn View.unit_holds(self, row: Int, place: PlaceId) -> Bool {
   0 <= row < @units.size and @is_in_unit(@row_for(place), @units[row])
 }
 
-spec fn View.is_in_unit(self, inner: Int, unit: UnitId?) -> Bool {
+spec fn View.is_in_unit(self, inner: Int, unit: Subject) -> Bool {
   any row in 0..@units.size { @units[row] == unit and @tree.holds(row, inner) }
 }
 
@@ -95,12 +101,12 @@ pub fn View.lowest_shared_row(self, here: PlaceId, there: PlaceId) -> Int {
   lowest
 }
 
-fn View.units_holding(self, place: PlaceId) -> List<UnitId?> {
+fn View.units_holding(self, place: PlaceId) -> List<Subject> {
   claim every row, unit in @units { result.has(unit) == @unit_holds(row, place) }
 
-  var found = List<UnitId?>(), above = @row_of(place)
+  var found = List<Subject>(), above = @row_of(place)
   while above != outside {
-    invariant every unit: UnitId? {
+    invariant every unit: Subject {
       (found.has(unit) or @is_in_unit(above, unit)) == @is_in_unit(@row_for(place), unit)
     }
 
@@ -111,16 +117,44 @@ fn View.units_holding(self, place: PlaceId) -> List<UnitId?> {
   found
 }
 
+// It's false for a unit that's counted as part of another.
+pub fn View.has_row_for(self, unit: UnitId) -> Bool { @units.has(:unit(unit)) }
+
+// Returns a view in which the listed units sit in one more unit, at `together_row`, which can then
+// be counted like any other. They keep the rows below them, listed or not, since those decide
+// whether a transfer counts as a reorganization.
+pub fn View.gathering(self, listed: [UnitId], take label: Label) -> View {
+  var rows_tree = Tree.new(), is_gathered: List<Bool> = [false]
+  _ = rows_tree.add_row(root)
+  for row in 1..@tree.size() {
+    parent = @tree.parents[row]
+    is_listed = @units[row] is :unit(id) and listed.has(id)
+    is_topmost = is_listed and not is_gathered[parent]
+    _ = rows_tree.add_row(if is_topmost { together_row } else { renumbered(parent) })
+    is_gathered.push(is_listed or is_gathered[parent])
+  }
+
+  var labels = @labels, units = @units
+  labels.insert(together_row, label)
+  units.insert(together_row, :together)
+  View(@title, rows_tree, labels, units, @rows.map(row => renumbered(row)))
+}
+
+// Makes room for `together_row`.
+fn renumbered(row: Int) -> Int {
+  if row < together_row { row } else { row + 1 }
+}
+
 fn whole_organization() -> Label { Label { code: "", name: "Whole organization" } }
 
 // Each place has its own row. So a team that moved is shown under each of its parents, for the time
 // that it spent there, and every parent's figures follow from the rows below it.
 pub fn chart_of_the_time(org: Chart, period: Period) -> View {
-  var rows_tree = Tree.new(), units: List<UnitId?> = [none], rows = List<Int>()
+  var rows_tree = Tree.new(), units: List<Subject> = [:everyone], rows = List<Int>()
   for place in org.places {
     parent = if place.parent is some(above) { rows[Int(above)] } else { root }
     rows.push(rows_tree.add_row(parent))
-    units.push(place.unit)
+    units.push(:unit(place.unit))
   }
 
   // A place that comes after the period has nobody in it, so its label is never shown.
@@ -158,7 +192,7 @@ fn label_of_the_time(unit: Unit, vacated: Day?, period: Period) -> Label {
 // already left belong to none of them. It keeps its own row, and so does a unit that was closed.
 pub fn todays_chart(org: Chart, today: Day) -> View {
   var rows_tree = Tree.new(), labels: List<Label> = [whole_organization()]
-  var units: List<UnitId?> = [none], unit_rows = Map<UnitId, Int>()
+  var units: List<Subject> = [:everyone], unit_rows = Map<UnitId, Int>()
   for id in parents_and_successors_first(org, today) {
     unit = org.units[id]
     successors = unit.successors().map(successor => unit_rows[successor])
@@ -172,7 +206,7 @@ pub fn todays_chart(org: Chart, today: Day) -> View {
     for row in successors { parent = rows_tree.common_row(parent, row) }
     unit_rows[id] = rows_tree.add_row(parent)
     labels.push(todays_label(unit, today))
-    units.push(id)
+    units.push(:unit(id))
   }
 
   rows = org.places.map(place => unit_rows[place.unit])

@@ -84,3 +84,34 @@ test "a closed unit stays below its last parent" {
   expect today_after("2025-06-01,close,HELP,,,\n2025-07-01,merge,OPS,,,ENG")
     == ["Engineering", "-Apps", "-Help Desk, closed 2025-06-01", "-Web"]
 }
+
+fn gathered(rows: Str, codes: [Str]) -> List<Text> {
+  org = chart_with(rows)
+  listed = codes.map(code => org.find(code) else panic("it's in the sample"))
+  label = Label { code: "", name: "Together" }
+  chart_of_the_time(org, year_2025()).gathering(listed, label).outline()
+}
+
+test "a listed unit is gathered from wherever it sat" {
+  expect gathered("2025-06-01,move,WEB,,OPS,", ["WEB", "HELP"]) == [
+    "Engineering",
+    "-Apps",
+    "Operations",
+    "Together",
+    "-Help Desk",
+    "-Web, until 2025-05-31",
+    "-Web",
+  ]
+}
+
+test "a gathered unit keeps the units below it, even those that are listed too" {
+  expect gathered("", ["WEB", "ENG"])
+    == ["Operations", "-Help Desk", "Together", "-Engineering", "--Apps", "--Web"]
+}
+
+test "a merged unit has a row only under the chart of the time" {
+  org = chart_with("2025-06-01,merge,WEB,,,APP")
+  web = org.find("WEB") else panic("it's in the sample")
+  expect chart_of_the_time(org, year_2025()).has_row_for(web)
+  expect not todays_chart(org, day("2026-12-31")).has_row_for(web)
+}
