@@ -199,66 +199,81 @@ pub fn Report.as_text(self) -> Text {
     @retention_table(),
     "Starters count for the unit that hired them, and only at milestones they've had time to reach.\n",
   ].join("\n")
-  explanation = @explanation else return text
+  if @explanation is none { return text }
   text
     + [
       "Planned ends and layoffs are left out of the milestones that they cut short.\n",
       "Why people left {span}\n",
-      @departures_table(explanation),
+      @departures_table(),
       "Why those who started {span} left in their first year\n",
-      @early_departures_table(explanation),
+      @early_departures_table(),
     ].join("\n")
 }
 
 fn Report.headcount_table(self) -> Text {
-  var lines: List<List<Text>> = [
+  headings: List<List<Text>> = [
     line("", Column.all.map(column => copy column.upper)),
     line("Unit", Column.all.map(column => copy column.lower)),
   ]
-  for (row, depth) in @shown_rows() {
-    figures = Column.all.map(column => figure(@movements, column, row).with_commas())
-    lines.push(line(@caption(row, depth), figures))
-  }
-
-  align(lines)
+  align(headings + @body(headcount_cells, _ => true))
 }
 
 fn Report.retention_table(self) -> Text {
-  var lines: List<List<Text>> = [
+  headings: List<List<Text>> = [
     line("", ["", "Left in"]) + Milestone.all.map(_ => copy "Still here"),
     line("Unit", ["Started", "first year"]) + Milestone.all.map(each => "at {each.title}"),
   ]
-  for (row, depth) in @shown_rows() {
-    started = @movements.hires.at(row) + @movements.rehires.at(row)
-    if started == 0 and row != tree.root { continue }
-    counts = [started.with_commas(), @early_departures.at(row).with_commas()]
-    lines.push(line(@caption(row, depth), counts) + @outcomes.map(outcome => share(outcome, row)))
-  }
-
-  align(lines)
+  align(headings + @body(retention_cells, row => @started(row) > 0))
 }
 
-fn Report.departures_table(self, explanation: Explanation) -> Text {
-  var lines: List<List<Text>> = [kind_headings("Departures")]
-  for (row, depth) in @shown_rows() {
-    left = @movements.departures.at(row)
-    if left == 0 and row != tree.root { continue }
-    lines.push(line(@caption(row, depth), kind_cells(left, explanation.departures, row)))
-  }
-
-  align(lines)
+fn Report.departures_table(self) -> Text {
+  body = @body(departure_cells, row => @movements.departures.at(row) > 0)
+  align([kind_headings("Departures")] + body)
 }
 
-fn Report.early_departures_table(self, explanation: Explanation) -> Text {
-  var lines: List<List<Text>> = [kind_headings("Left") + ["Top reason"]]
+fn Report.early_departures_table(self) -> Text {
+  body = @body(early_departure_cells, row => @early_departures.at(row) > 0)
+  align([kind_headings("Left") + ["Top reason"]] + body, last: :left)
+}
+
+// Returns the lines below a table's headings.
+fn Report.body(
+  self,
+  cells: fn(Report, Int) -> List<Text>,
+  is_wanted: fn(Int) -> Bool,
+) -> List<List<Text>> {
+  var lines = List<List<Text>>()
   for (row, depth) in @shown_rows() {
-    left = @early_departures.at(row)
-    if left == 0 and row != tree.root { continue }
-    counts = kind_cells(left, explanation.early_departures, row)
-    lines.push(line(@caption(row, depth), counts) + [explanation.top_reason(row)])
+    if row == tree.root or is_wanted(row) {
+      lines.push(line(@caption(row, depth), cells(self, row)))
+    }
   }
 
-  align(lines, last: :left)
+  lines
+}
+
+fn headcount_cells(report: Report, row: Int) -> List<Text> {
+  Column.all.map(column => figure(report.movements, column, row).with_commas())
+}
+
+fn retention_cells(report: Report, row: Int) -> List<Text> {
+  [report.started(row).with_commas(), report.early_departures.at(row).with_commas()]
+    + report.outcomes.map(outcome => share(outcome, row))
+}
+
+fn departure_cells(report: Report, row: Int) -> List<Text> {
+  kind_cells(report.movements.departures.at(row), report.why().departures, row)
+}
+
+fn early_departure_cells(report: Report, row: Int) -> List<Text> {
+  kind_cells(report.early_departures.at(row), report.why().early_departures, row)
+    + [report.why().top_reason(row)]
+}
+
+fn Report.started(self, row: Int) -> Int { @movements.hires.at(row) + @movements.rehires.at(row) }
+
+fn Report.why(self) -> read Explanation {
+  @explanation else panic("the tables of why people left are only printed with --reasons")
 }
 
 fn Explanation.top_reason(self, row: Int) -> Text {
