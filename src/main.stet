@@ -13,6 +13,7 @@ import ./input { Problem, Rejected }
 import ./jobs
 import ./leaving { Reasons }
 import ./report { Report }
+import ./together { WrongCode }
 import ./views
 
 // Reports headcount, transfers and early departures through a changing organization chart.
@@ -26,7 +27,8 @@ data Options {
   max_gap: Size = 0,  // count up to this many days between two jobs as employed
   // say why people left: CSV with the columns reason, kind (JOBS needs reason too)
   reasons: cli.File?,
-  changes: Bool,  // list every change in the period, in place of the report
+  together: Text?,  // end each table with the total of these units, as in WEB,HELP
+  changes: Bool,    // list every change in the period, in place of the report
 }
 
 Options is cli.Cli {
@@ -37,7 +39,8 @@ Options is cli.Cli {
   to as "--to DATE",
   as_of as "--as-of DATE",
   max_gap as "--max-gap DAYS",
-  reasons as "--reasons FILE"
+  reasons as "--reasons FILE",
+  together as "--together CODES"
 }
 
 type WhichChart = today | then
@@ -68,6 +71,7 @@ fn complain(exit_code: u8, message: Str) -> u8 {
 fn run(options: Options) {
   as_of = if options.as_of is some(date) { date.day_number() } else { local_today() }
   period = choose_period(options, as_of)
+  codes = choose_codes(options)
   jobs_text = read_input(options.jobs_file)
   chart_text = read_input(options.chart_file)
   reasons = options.reasons.map(file => read_reasons(file))
@@ -88,7 +92,12 @@ fn run(options: Options) {
       :then => views.chart_of_the_time(org, period)
     }
 
-    Report(staff, view, period, as_of, reasons).as_text()
+    subtotal = codes.map(listed => {
+      gathered = together.gather(listed, org, view) catch e { fail wrong_option(e) }
+      Report(staff, gathered, period, as_of, reasons)
+    })
+
+    Report(staff, view, period, as_of, reasons).as_text(subtotal)
   }
 
   io.with_stdout(print => print(output)) catch e { fail Failure.output_lost("{e}") }
@@ -115,6 +124,17 @@ fn choose_period(options: Options, as_of: Day) -> Period {
 
   Period { from, to }
 }
+
+fn choose_codes(options: Options) -> List<Text>? {
+  text = try options.together
+  if options.changes {
+    fail Failure.cannot_start("--together can't be used with --changes")
+  }
+
+  together.read_codes(text) catch e { fail wrong_option(e) }
+}
+
+fn wrong_option(mistake: WrongCode) -> Failure { :cannot_start("--together: {mistake.message}") }
 
 fn read_input(file: cli.File) -> Text {
   io.read_text(file.path()) catch e { fail Failure.cannot_start("{e.unquoted()}") }

@@ -7,7 +7,7 @@ import ./headcount { Headcount, departs_from }
 import ./leaving { Kind, Reasons }
 import ./retention { Milestone, Outcome, has_totals, is_starter, left_before }
 import ./tree { Leader, Tally }
-import ./views { View }
+import ./views { View, together_row }
 
 pub type Report {
   view: View,
@@ -190,13 +190,14 @@ fn Report.shown_rows(self) -> List<(Int, Int)> {
   ordered.filter(((row, _)) => row == tree.root or @movements.has_anyone(row))
 }
 
-pub fn Report.as_text(self) -> Text {
+// `together` is the same report on a view that has gathered some units. Their row ends each table.
+pub fn Report.as_text(self, together: Report?) -> Text {
   span = "from {days.show(@period.from)} to {days.show(@period.to)}"
   text = [
     "Headcount {span}, under {@view.title}\n",
-    @headcount_table(),
+    @headcount_table(together),
     "Retention of those who started {span}, as of {days.show(@today)}\n",
-    @retention_table(),
+    @retention_table(together),
     "Starters count for the unit that hired them, and only at milestones they've had time to reach.\n",
   ].join("\n")
   if @explanation is none { return text }
@@ -204,41 +205,42 @@ pub fn Report.as_text(self) -> Text {
     + [
       "Planned ends and layoffs are left out of the milestones that they cut short.\n",
       "Why people left {span}\n",
-      @departures_table(),
+      @departures_table(together),
       "Why those who started {span} left in their first year\n",
-      @early_departures_table(),
+      @early_departures_table(together),
     ].join("\n")
 }
 
-fn Report.headcount_table(self) -> Text {
+fn Report.headcount_table(self, together: Report?) -> Text {
   headings: List<List<Text>> = [
     line("", Column.all.map(column => copy column.upper)),
     line("Unit", Column.all.map(column => copy column.lower)),
   ]
-  align(headings + @body(headcount_cells, _ => true))
+  align(headings + @body(together, headcount_cells, _ => true))
 }
 
-fn Report.retention_table(self) -> Text {
+fn Report.retention_table(self, together: Report?) -> Text {
   headings: List<List<Text>> = [
     line("", ["", "Left in"]) + Milestone.all.map(_ => copy "Still here"),
     line("Unit", ["Started", "first year"]) + Milestone.all.map(each => "at {each.title}"),
   ]
-  align(headings + @body(retention_cells, row => @started(row) > 0))
+  align(headings + @body(together, retention_cells, row => @started(row) > 0))
 }
 
-fn Report.departures_table(self) -> Text {
-  body = @body(departure_cells, row => @movements.departures.at(row) > 0)
+fn Report.departures_table(self, together: Report?) -> Text {
+  body = @body(together, departure_cells, row => @movements.departures.at(row) > 0)
   align([kind_headings("Departures")] + body)
 }
 
-fn Report.early_departures_table(self) -> Text {
-  body = @body(early_departure_cells, row => @early_departures.at(row) > 0)
+fn Report.early_departures_table(self, together: Report?) -> Text {
+  body = @body(together, early_departure_cells, row => @early_departures.at(row) > 0)
   align([kind_headings("Left") + ["Top reason"]] + body, last: :left)
 }
 
 // Returns the lines below a table's headings.
 fn Report.body(
   self,
+  together: Report?,
   cells: fn(Report, Int) -> List<Text>,
   is_wanted: fn(Int) -> Bool,
 ) -> List<List<Text>> {
@@ -247,6 +249,10 @@ fn Report.body(
     if row == tree.root or is_wanted(row) {
       lines.push(line(@caption(row, depth), cells(self, row)))
     }
+  }
+
+  if together is some(other) {
+    lines.push(line(other.caption(together_row, 0), cells(other, together_row)))
   }
 
   lines
