@@ -5,7 +5,8 @@ import ./chart { Chart, PlaceId }
 import ./days { Period }
 import ./headcount { Headcount }
 import ./samples { chart_with, day, staff_of }
-import ./views { View }
+import ./together
+import ./views { View, together_row }
 
 const eve = "2025-05-31"
 const today = "2025-06-01"
@@ -123,4 +124,60 @@ test "a unit only gains or loses someone who really came or went, after many edi
   }
 
   expect not edits.is_empty()
+}
+
+// Returns a row's Transfer in, Reorg in, Transfer out, Reorg out and Transfer within.
+fn moves_on(figures: Headcount, row: Int) -> (Int, Int, Int, Int, Int) {
+  (
+    figures.transfers_in.at(row),
+    figures.reorganized_in.at(row),
+    figures.transfers_out.at(row),
+    figures.reorganized_out.at(row),
+    figures.transfers_within.at(row),
+  )
+}
+
+// Judges the row for these units together, for every job that someone could start today.
+fn judge_together(org: Chart, listed: [Text]) {
+  period = Period { from: day(today), to: day(today) }
+  view = views.chart_of_the_time(org, period)
+  gathered = together.gather(listed, org, view)
+  for from in codes.filter(code => line_of(org, code, eve) != []) {
+    for to in codes.filter(code => line_of(org, code, today) != []) {
+      staff = staff_of(org, "ann,{from},staff,{eve},\nann,{to},staff,{today},")
+      direct = together.without_detours(staff[0], gathered)
+      counted = moves_on(headcount.count([direct], gathered, period), together_row)
+      (transfers_in, reorganized_in, transfers_out, reorganized_out, within) = counted
+
+      was_in = line_of(org, from, eve).any(code => listed.has(code))
+      is_in = line_of(org, to, today).any(code => listed.has(code))
+      transfers = staff[0].moves.count(move => move.cause == :transfer)
+      expect transfers_in + reorganized_in == Int(is_in and not was_in)
+      expect transfers_out + reorganized_out == Int(was_in and not is_in)
+      if was_in == is_in { expect within == Int(is_in) * transfers }
+
+      [code] = listed else continue
+      figures = headcount.count(staff, view, period)
+      var own = List<(Int, Int, Int, Int, Int)>()
+      for row, label in view.labels {
+        if label.code == code and figures.has_anyone(row) { own.push(moves_on(figures, row)) }
+      }
+
+      if own is [only] { expect counted == only }
+    }
+  }
+}
+
+test "units together only gain or lose someone who really came or went" (seed: u32) {
+  choices = possible_edits()
+  var rng = random.new(seed), rows: Text = deeper
+  for _ in 0..20 {
+    attempt = "{rows}\n{choices[rng.below(choices.size)]}"
+    org = chart_with(attempt) catch _ { continue }
+    rows = attempt
+
+    var known = codes.filter(code => org.find(code) is not none)
+    rng.shuffle(edit known)
+    for count in 1..=3 { judge_together(org, known[..count]) }
+  }
 }

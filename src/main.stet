@@ -94,7 +94,8 @@ fn run(options: Options) {
 
     subtotal = codes.map(listed => {
       gathered = together.gather(listed, org, view) catch e { fail wrong_option(e) }
-      Report(staff, gathered, period, as_of, reasons)
+      direct = staff.map(person => together.without_detours(person, gathered))
+      Report(direct, gathered, period, as_of, reasons)
     })
 
     Report(staff, view, period, as_of, reasons).as_text(subtotal)

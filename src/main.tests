@@ -256,6 +256,10 @@ test "a transfer inside a unit that moves is never a transfer out of it or into 
     expect run_command("{command} --changes").stdout.lines().filter(line => line.contains("e1"))
       == ["2025-03-01  e1        transfer        from ENG/WEB to TECH/ENG/APP"]
     expect run_command("{command} --chart then") == prints(under_chart_then)
+    expect together_cells(run_command("{command} --chart then --together TECH"))[0]
+      == "0 0 0 0 1 0 0 0 1 1 0"
+    expect together_cells(run_command("{command} --chart then --together ENG"))[0]
+      == "1 0 0 0 0 0 0 0 1 1 0"
   })
 }
 
@@ -706,6 +710,18 @@ test "a move between two listed units, or two places of one, stays inside the ro
     expect together_cells(run_trial("--chart then --together DESK,HELP"))[0]
       == "0 5 0 1 0 3 0 0 3 0 0"
     expect together_cells(run_trial("--chart then --together QA"))[0] == "1 1 0 0 0 1 1 0 0 0 0"
+  })
+}
+
+test "a transfer between two listed units stays inside the row, even as the old team moves out"
+    with scenarios {
+  with_example(() => {
+    printed = run_with_reasons(
+      "ann,WEB,staff,2024-01-01,,\nann,HELP,staff,2025-06-01,,",
+      "--chart then --together ENG,HELP",
+      "2025-06-01,move,WEB,,OPS,",
+    )
+    expect together_cells(printed)[0] == "1 0 0 0 0 0 0 0 1 1 0"
   })
 }
 

@@ -1,7 +1,8 @@
 // The units that --together lists, which are totaled in one more row.
 import unicode
 import ./chart { Chart, UnitId }
-import ./views { Label, View }
+import ./employment { Employment }
+import ./views { Label, View, together_row }
 
 pub data WrongCode { message: Text }
 
@@ -30,4 +31,21 @@ fn find_unit(code: Str, org: Chart, view: View) -> UnitId {
   }
 
   id
+}
+
+// A transfer on the day of a reorganization may be two moves. The stop between them is inside every
+// unit that holds both ends, but if those are in different listed units, it may be outside them
+// all. So that the row doesn't lose and regain the person, the first move then goes all the way.
+pub fn without_detours(person: Employment, gathered: View) -> Employment {
+  var moves = person.moves
+  for at in 1..person.moves.size {
+    second = person.moves[at]
+    if person.moves[at - 1].day == second.day
+        and gathered.is_together(person.place_after(at - 1))
+        and gathered.is_together(second.to) {
+      moves[at - 1].to = second.to
+    }
+  }
+
+  Employment { ..person, moves }
 }

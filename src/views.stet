@@ -140,6 +140,10 @@ pub fn View.gathering(self, listed: [UnitId], take label: Label) -> View {
   View(@title, rows_tree, labels, units, @rows.map(row => renumbered(row)))
 }
 
+pub fn View.is_together(self, place: PlaceId) -> Bool {
+  @tree.common_row(together_row, @row_of(place)) == together_row
+}
+
 // Makes room for `together_row`.
 fn renumbered(row: Int) -> Int {
   if row < together_row { row } else { row + 1 }
