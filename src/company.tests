@@ -17,6 +17,7 @@ pub data Event {
   from: Route = [],
   to: Route = [],
   is_across: Bool = false,  // It's a transfer that goes straight from yesterday's chart to today's.
+  part_of: (Route, Route)? = none,  // Both ends of the transfer that it's a step of.
 }
 
 // A departure. `job` is the position of the person's last job among their rows.
@@ -251,9 +252,10 @@ fn Company.transfer(edit self, from: Route, to: Route) {
     return
   }
 
-  @note("reorganization", from, left)
-  @note("transfer", left, joined)
-  @note("reorganization", joined, to)
+  step = Event { date: @now.date, kind: "reorganization", part_of: (from, to) }
+  @events.push(Event { ..step, from, to: left })
+  @events.push(Event { ..step, kind: "transfer", from: left, to: joined })
+  @events.push(Event { ..step, from: joined, to })
 }
 
 fn Company.start_job(edit self, name: Str, code: Str, job_type: Str, start: Date) {

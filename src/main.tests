@@ -917,6 +917,89 @@ test "the report with reasons matches the slow model too" (
   })
 }
 
+// Returns the words of every line but the Together rows, whose caption may widen the first column.
+fn other_lines(printed: CommandResult) -> List<Text> {
+  lines = printed.stdout.lines().filter(line => not line.starts_with("Together ["))
+  lines.map(line => line.words().list().join(" "))
+}
+
+test "any units together match the slow model, in any order, and change no other row" (
+  seed: u32,
+  lead: Gap,
+  length: Gap,
+  wait: Gap,
+) with scenarios {
+  simulated = simulate_company(seed)
+  from = later(simulated.states[0].date, lead)
+  to = later(from, length)
+  today = later(to, wait)
+  var rng = random.new(seed), files = files_of(simulated)
+  files["jobs.csv"] = simulated.jobs_file_with_reasons(edit rng)
+  files["reasons.csv"] = company.reasons_file()
+  with_example(() => {
+    for which in ["today", "then"] {
+      dates = "--from {from} --to {to} --as-of {today}"
+      options = "--max-gap {simulated.max_gap} {dates} --chart {which} --reasons reasons.csv"
+      var question = model.Question {
+        from,
+        to,
+        today,
+        is_todays_chart: which == "today",
+        has_reasons: true,
+      }
+
+      var codes = model.listable_codes(simulated, question)
+      rng.shuffle(edit codes)
+      question.together = codes[..1 + rng.below(1 + rng.below(codes.size))]
+
+      printed = run_on_files(files, "{options} --together {question.together.join(",")}")
+      expect model.printed_tables(printed.stdout) == model.expected_tables(simulated, question)
+      expect other_lines(printed) == other_lines(run_on_files(files, options))
+      backward =
+        run_on_files(files, "{options} --together {question.together.reversed().join(",")}")
+      expect together_cells(backward) == together_cells(printed)
+
+      all_codes = simulated.states[simulated.states.size - 1].teams.keys()
+      if rng.choice(all_codes.filter(code => not codes.has(code))) is some(wrong) {
+        refused = run_on_files(files, "{options} --together {codes[0]},{wrong}")
+        expect refused.exit_code == 2 and refused.stdout == "" and refused.stderr.words().has(wrong)
+      }
+    }
+  })
+}
+
+test "a unit with one row has the same figures when it's listed alone" (
+  seed: u32,
+  lead: Gap,
+  length: Gap,
+) with scenarios {
+  simulated = simulate_company(seed)
+  from = later(simulated.states[0].date, lead)
+  dates = "--from {from} --to {later(from, length)} --as-of 2027-01-01"
+  var rng = random.new(seed), files = files_of(simulated)
+  files["jobs.csv"] = simulated.jobs_file_with_reasons(edit rng)
+  files["reasons.csv"] = company.reasons_file()
+  with_example(() => {
+    for which in ["today", "then"] {
+      options = "--max-gap {simulated.max_gap} {dates} --chart {which} --reasons reasons.csv"
+      plain = model.printed_tables(run_on_files(files, options).stdout)
+      rows = plain.headcount.keys()
+      alone = rows[1..].filter(row => rows.count(other => other.last() == row.last()) == 1)
+      row = rng.choice(alone) else continue
+
+      // A table leaves out a unit that has nobody to count.
+      own: List<Text> = [
+        plain.headcount[row],
+        plain.retention.get(row) else "0 0 - - - -",
+        plain.why_left.get(row) else "0 0 0 0 0 0",
+        plain.why_left_early.get(row) else "0 0 0 0 0 0 -",
+      ]
+      cells = together_cells(run_on_files(files, "{options} --together {row[row.size - 1]}"))
+      for at, line in own { expect " {line}".ends_with(" {cells[at]}") }
+    }
+  })
+}
+
 test "the order of the rows in the files changes nothing in the report" (seed: u32) with scenarios {
   company = simulate_company(seed)
   with_example(() => {

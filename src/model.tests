@@ -9,6 +9,7 @@ pub data Question {
   today: Date,
   is_todays_chart: Bool,
   has_reasons: Bool = false,
+  together: List<Text> = [],
 }
 
 // Maps each row's route to its caption and its cells, with single spaces between them.
@@ -27,6 +28,8 @@ pub fn expected_tables(company: Company, question: Question) -> Tables {
     route = model.restated(event.to)
     for size in 1..=route.size { _ = rows.add(route[..size]) }
   }
+
+  if question.together != [] { _ = rows.add([question.together.join(", ")]) }
 
   var tables = Tables {}
   for row in rows {
@@ -55,6 +58,16 @@ pub fn expected_tables(company: Company, question: Question) -> Tables {
   tables
 }
 
+// The row for the listed units is beside the whole organization's, and is known by all their codes.
+pub fn is_together(row: Route) -> Bool { row[0] != "Whole" }
+
+// Lists the codes that --together accepts.
+pub fn listable_codes(company: Company, question: Question) -> List<Text> {
+  model = Model { company, question, today: state_on(company, question.today) }
+  model.today.teams.keys()
+    .filter(code => not question.is_todays_chart or model.route_today(code).last() == code)
+}
+
 fn state_on(company: Company, date: Date) -> State {
   company.states.last_where(state => state.date <= date) else State { date }
 }
@@ -78,6 +91,7 @@ fn Model.route_today(self, code: Str) -> Route {
 }
 
 fn Model.caption(self, row: Route) -> Text {
+  if is_together(row) { return "Together [{row[0]}]" }
   if row.size == 1 { return "Whole organization" }
   code = row[row.size - 1]
   (name, notes) = if @question.is_todays_chart { @label_today(code) } else { @label_then(row) }
@@ -115,6 +129,10 @@ fn Model.end_of(self, code: Str) -> Date {
 }
 
 fn Model.holds(self, row: Route, route: Route) -> Bool {
+  if is_together(row) {
+    return @restated(route).any(code => @question.together.has(code))
+  }
+
   @restated(route).first_items(row.size) == row
 }
 
@@ -131,8 +149,15 @@ fn Model.happened(self, row: Route, kind: Str, was_in: Bool, is_in: Bool) -> Int
 
 // Lists what an event counts as on a row: its kind, and whether it starts and ends in the row.
 fn Model.seen_from(self, row: Route, event: Event) -> List<(Text, Bool, Bool)> {
+  if event.part_of is some((from, to))
+      and is_together(row)
+      and @holds(row, from)
+      and @holds(row, to) {
+    return [(event.kind, true, true)]
+  }
+
   (was_in, is_in) = (@holds(row, event.from), @holds(row, event.to))
-  if @question.is_todays_chart or not event.is_across or not is_over_shared_unit(row, event) {
+  if @question.is_todays_chart or not event.is_across or not @is_over_shared_unit(row, event) {
     return [(event.kind, was_in, is_in)]
   }
 
@@ -140,11 +165,11 @@ fn Model.seen_from(self, row: Route, event: Event) -> List<(Text, Bool, Bool)> {
 }
 
 // Says whether this is a row of a unit that holds both ends, or a row above one.
-fn is_over_shared_unit(row: Route, event: Event) -> Bool {
+fn Model.is_over_shared_unit(self, row: Route, event: Event) -> Bool {
   for route in [event.from, event.to] {
     for at, code in route {
       is_shared = event.from.has(code) and event.to.has(code)
-      if is_shared and route[..at + 1].first_items(row.size) == row { return true }
+      if is_shared and @holds(row, route[..at + 1]) { return true }
     }
   }
 

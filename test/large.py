@@ -92,3 +92,11 @@ for chart in ["today", "then"]:
     assert [row[0] for row in left] == [row[5] for row in rows if row[5] > 0]
     for row in left + early:
         assert row[0] == sum(row[1:]) > 0, row
+
+    # All the divisions together are the whole organization, and listing some of their teams adds nobody.
+    codes = [f"D{n}" for n in range(DIVISIONS)] + [f"T{n}" for n in range(0, TEAMS, 100)]
+    totaled = sections(chart, "--reasons", "reasons.csv", "--together", ",".join(codes))
+    for table, headings in [(1, 2), (3, 2), (6, 1), (8, 1)]:
+        *others, together = [line.split() for line in totaled[table]]
+        assert others == [line.split() for line in explained[table]]
+        assert together[1 + len(codes):] == others[headings][2:], together
