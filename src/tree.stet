@@ -43,9 +43,25 @@ pub spec fn one_if(condition: Bool) -> Int {
 // Returns the new row.
 pub fn Tree.add_row(edit self, parent: Int) -> Int {
   require root <= parent < @size()
+  claim every row: Int, inner: Int {
+    if inner < result { @holds(row, inner) == (old self).holds(row, inner) }
+  } by {
+    later_rows_change_nothing(old self, self, row, inner)
+  }
 
   @parents.push(parent)
   @parents.size - 1
+}
+
+proof fn later_rows_change_nothing(before: Tree, after: Tree, row: Int, inner: Int) {
+  require before.size() <= after.size()
+  require every at, parent in before.parents { after.parents[at] == parent }
+  decreases max(inner + 1, 0)
+  claim if inner < before.size() { after.holds(row, inner) == before.holds(row, inner) }
+
+  if root <= inner < before.size() {
+    later_rows_change_nothing(before, after, row, before.parents[inner])
+  }
 }
 
 // Returns the lowest row that holds both.

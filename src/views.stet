@@ -18,7 +18,10 @@ pub type View {
   units: List<Subject>,  // The unit for each row.
   rows: List<Int>,       // The row for each place.
   has_one_row_per_unit: Bool,
-} where units.size == tree.size() and every row in rows { root <= row < tree.size() }
+}
+  where units.size == tree.size()
+    and units.first() == :everyone
+    and every row in rows { root <= row < tree.size() }
   claim if @has_one_row_per_unit {
     every j in 0..@units.size {
       every i in 0..j { @units[i] != @units[j] }
@@ -120,13 +123,36 @@ fn View.units_holding(self, place: PlaceId) -> List<Subject> {
 // It's false for a unit that's counted as part of another.
 pub fn View.has_row_for(self, unit: UnitId) -> Bool { @units.has(:unit(unit)) }
 
+// Says whether someone in this place is counted in any of the unit's rows.
+pub spec fn View.counts_in(self, unit: UnitId, place: PlaceId) -> Bool {
+  @is_in_unit(@row_for(place), :unit(unit))
+}
+
+spec fn View.is_in_any(self, listed: [UnitId], inner: Int) -> Bool {
+  any row in 0..@units.size { @is_listed(listed, row) and @tree.holds(row, inner) }
+}
+
+spec fn View.is_listed(self, listed: [UnitId], row: Int) -> Bool {
+  @units.get(row) is some(:unit(id)) and listed.has(id)
+}
+
 // Returns a view in which the listed units sit in one more unit, at `together_row`, which can then
 // be counted like any other. They keep the rows below them, listed or not, since those decide
 // whether a transfer counts as a reorganization.
 pub fn View.gathering(self, listed: [UnitId], take label: Label) -> View {
+  claim every place: PlaceId {
+    result.holds(together_row, place) == any id in listed { @counts_in(id, place) }
+  }
+
   var rows_tree = Tree.new(), is_gathered: List<Bool> = [false]
   _ = rows_tree.add_row(root)
   for row in 1..@tree.size() {
+    invariant rows_tree.size() == row + 1 and is_gathered.size == row
+    invariant every done in 0..row {
+      is_gathered[done] == @is_in_any(listed, done)
+        and is_gathered[done] == rows_tree.holds(together_row, renumbered(done))
+    }
+
     parent = @tree.parents[row]
     is_listed = @units[row] is :unit(id) and listed.has(id)
     is_topmost = is_listed and not is_gathered[parent]
@@ -141,6 +167,8 @@ pub fn View.gathering(self, listed: [UnitId], take label: Label) -> View {
 }
 
 pub fn View.is_together(self, place: PlaceId) -> Bool {
+  claim result == @holds(together_row, place)
+
   @tree.common_row(together_row, @row_of(place)) == together_row
 }
 
