@@ -258,6 +258,8 @@ test "a transfer inside a unit that moves is never a transfer out of it or into 
     expect run_command("{command} --chart then") == prints(under_chart_then)
     expect together_cells(run_command("{command} --chart then --together TECH"))[0]
       == "0 0 0 0 1 0 0 0 1 1 0"
+    expect together_cells(run_command("{command} --chart then --together TECH,APP"))[0]
+      == "0 0 0 0 1 0 0 0 1 1 0"
     expect together_cells(run_command("{command} --chart then --together ENG"))[0]
       == "1 0 0 0 0 0 0 0 1 1 0"
   })
