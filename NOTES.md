@@ -86,4 +86,4 @@
   if that's sooner. "was" gives its name before the period, if that differs, and "until" that last day.
 - The codes of `--together` are looked up once the files have been accepted, so a mistake in the records is reported
   ahead of an unknown or merged unit. Only the first wrong code is named.
-- A code with a comma in it can't be given to `--together`.
+- A code with a comma in it can't be given to `--together`. If the option is given twice, the last one counts.

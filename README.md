@@ -48,6 +48,7 @@ the chart of the time, and the changes behind them:
 | `--as-of DATE` | Take this date to be today. Nothing later is counted, though a later job can bridge a gap that has begun. | the computer's date |
 | `--max-gap DAYS` | Count up to this many days between two jobs as employed. 2 bridges a weekend. | 0 |
 | `--reasons FILE` | Say why people left, and don't count planned ends or layoffs as losses. See "Why people left". | |
+| `--together CODES` | End each table with the total of these units, as in `WEB,HELP`. See "Totaling a few units". | |
 | `--changes` | List each change in the period and its kind, in place of the report. | |
 
 It exits with 1 for mistakes in the records, which it lists by file and line, with 2 for a wrong
@@ -155,6 +156,38 @@ the hiring unit and runs until today. Units whose total is 0 are left out. **Top
 the row's resigned and dismissed, and a tie goes to the one listed first. In `--changes`, a departure ends with
 its kind and any reason, as in `from OPS/HELP (resigned: Better pay)`. Reasons print as the list spells them.
 
+## Totaling a few units
+    out/retention example/jobs.csv example/chart.csv --as-of 2026-12-31 --together WEB,HELP
+
+Give one or more unit codes, separated by commas. Spaces around a code are ignored. Every table then ends with
+one more row, even if it's all zeros:
+
+```
+                                                   Left in  Still here  Still here   Still here  Still here
+Unit                                   Started  first year  at 30 days  at 90 days  at 6 months   at 1 year
+Whole organization                           9           4    7/8  88%    6/8  75%     5/7  71%    4/7  57%
+  Engineering [ENG]                          4           1    4/4 100%    3/4  75%     2/3  67%    2/3  67%
+    Apps [APP]                               1           0    1/1 100%    1/1 100%            -           -
+    Product [PROD] (split 2025-07-01)        2           1    2/2 100%    1/2  50%     1/2  50%    1/2  50%
+    Web [WEB]                                1           0    1/1 100%    1/1 100%     1/1 100%    1/1 100%
+  Operations [OPS]                           5           3    3/4  75%    3/4  75%     3/4  75%    2/4  50%
+    Customer Care [HELP]                     5           3    3/4  75%    3/4  75%     3/4  75%    2/4  50%
+Together [WEB, HELP]                         6           3    4/5  80%    4/5  80%     4/5  80%    3/5  60%
+```
+
+The row counts the listed units, and everything below them under the chosen chart, as if they were one unit. Under
+the chart of the time, a unit is included wherever it sat. So **it isn't always the sum of their rows:**
+- A listed unit that's inside another counts once.
+- Someone who is in the row on two days running neither arrives nor departs. A transfer between two listed units
+  is a Transfer within.
+- Its percentages and Top reason come from all of its people.
+
+A transfer into or out of the row is a Reorg if a listed unit's own row counts it as one.
+
+It exits with 2 for an empty or repeated code, for one that no unit has had by today, and with `--changes`. Today's
+chart also refuses a unit that's now counted as part of another, as after a merger, but the chart of the time
+accepts it. Both accept a split or closed unit that keeps its own row.
+
 ## What's proved, and what's tested
 The proofs start from the rows of the jobs file once they've been parsed, and stop at the figures, before
 they're printed. They don't rule out a crash.
@@ -194,6 +227,12 @@ they're printed. They don't rule out a crash.
 - None of the whole organization's counts, in any of the four tables, depends on which chart is chosen. Nor does
   its top reason.
 
+**Proved of `--together`,** given the unit that was found for each code, and the chosen chart's rows:
+- The Together row holds a place just when a row of a listed unit does, in whatever order they're listed.
+- It's counted as one more row of a tree, so it balances, counts nobody twice, and has the figures described above.
+- The history that it counts is the real one, except where two moves on one day start and end in the row. The stop
+  between them is then put inside the row too.
+
 **Checked on every run:** that a person's moves are in order, and fall within their employment.
 
 **Only tested:**
@@ -215,6 +254,10 @@ they're printed. They don't rule out a crash.
   which rows are left out, which heading each figure goes under, and adding up Started. Beside the
   examples, the printed report is compared with a slow, separate model on random companies, whose units
   are renamed and share names, and whose jobs have gaps for `--max-gap` to bridge.
+- Which codes `--together` accepts, and that it changes no other row. That a listed unit with one row gives that row's
+  figures, that the order of the codes changes no figure, and whether a transfer across the Together row's edge counts
+  as a Reorg. Random lists of units are compared with the model, and with who really came or went on the day of a
+  reorganization.
 
 test/large.py runs 600,000 job records in 5,000 teams, for which a report takes about a second and 270 MB,
-or 290 MB with a list of 800 reasons.
+or 290 MB with a list of 800 reasons. `--together` with a few units adds about 0.3 seconds.

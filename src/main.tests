@@ -13,6 +13,7 @@ const example_reasons: [u8] = embed "../example/reasons.csv"
 const report_today: [u8] = embed "../example/today.txt"
 const report_then: [u8] = embed "../example/then.txt"
 const report_why: [u8] = embed "../example/why.txt"
+const report_together: [u8] = embed "../example/together.txt"
 
 const example = "jobs.csv chart.csv --as-of 2026-12-31"
 
@@ -43,6 +44,13 @@ test "the example with its reasons" with scenarios {
   with_example(() => {
     expect run_command("{example} --reasons reasons.csv")
       == CommandResult { stdout: report_why.utf8_lossy() }
+  })
+}
+
+test "the example with two units together" with scenarios {
+  with_example(() => {
+    expect run_command("{example} --together WEB,HELP")
+      == CommandResult { stdout: report_together.utf8_lossy() }
   })
 }
 
