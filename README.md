@@ -190,11 +190,15 @@ accepts it. Both accept a split or closed unit that keeps its own row.
 
 ## What's proved, and what's tested
 The proofs start from the rows of the jobs file once they've been parsed, and stop at the figures, before
-they're printed. They don't rule out a crash.
+they're printed. They take the organization chart, and which units each row holds, as given. Each stage below is
+proved by itself, and it's only tested that the command hands each one the right records and options. The proofs
+don't rule out a crash.
+
+A *spell* is one person's jobs from a hire or rehire to their departure. A *move* is a transfer or a reorganization.
 
 **Proved of the job records,** in any order and with any `--max-gap`:
-- Joining them into spells of employment is refused just when someone has two jobs at once, and each line
-  that's named is one of those jobs. Otherwise each record is in exactly one spell.
+- They're refused for overlapping just when someone has two jobs at once, and each line that's named is one of
+  those jobs. Otherwise each record is in exactly one spell.
 - A person's spell ends at each gap longer than `--max-gap`, and nowhere else between their jobs. Their
   first spell is a hire, and the others are rehires.
 
@@ -209,13 +213,12 @@ they're printed. They don't rule out a crash.
   No job that someone departs from has an unlisted reason, and no last job without an end has a listed one.
   Finding a reason in the list is only tested. Without `--reasons`, every departure is unknown.
 
-**Proved of the counting,** for any classified history and any tree of rows:
+**Proved of the counting,** whatever changes were found and whichever chart is chosen:
 - On every row, opening headcount plus arrivals minus departures equals closing headcount. Both ends
   are counts of the people who were in the row on those days, and neither is derived from the other.
-- On every row, each headcount column and Left in first year count exactly what "Reading the report"
-  says. A move is an arrival or a departure only for rows that hold one end of it and not the other, and
-  goes in the column for its cause and direction, except that a transfer counts as a Reorg for the rows
-  of a unit that holds both of its ends, and those above them.
+- On every row, each headcount column and Left in first year count exactly what "Reading the report" says.
+- A move is an arrival or a departure only for rows that hold one end of it and not the other. It goes in the column
+  for its cause and direction, except for a transfer inside a unit that moves that day, as that section describes.
 - However many rows a unit has, none counts a Transfer in or out unless a transfer joins or leaves the unit.
 - A milestone counts exactly the starters for whom its day has come, except those whom a planned end or a
   layoff cut short, and counts as retained those employed on that day. So its losses are exactly the resigned,
@@ -227,11 +230,13 @@ they're printed. They don't rule out a crash.
 - None of the whole organization's counts, in any of the four tables, depends on which chart is chosen. Nor does
   its top reason.
 
-**Proved of `--together`,** given the unit that was found for each code, and the chosen chart's rows:
-- The Together row holds a place just when a row of a listed unit does, in whatever order they're listed.
-- It's counted as one more row of a tree, so it balances, counts nobody twice, and has the figures described above.
-- The history that it counts is the real one, except where two moves on one day start and end in the row. The stop
-  between them is then put inside the row too.
+**Proved of `--together`,** given the unit that was found for each code:
+- Someone is in the Together row just when they're in a row of a listed unit, whatever the order of the codes.
+- The row balances, and counts a person once even if two listed units hold them.
+- When two moves on one day start and end in the row, the person is kept inside it between them. No other move is
+  changed, and nor is any hire, departure or conversion.
+
+Which column a transfer into or out of this row goes in is only tested.
 
 **Checked on every run:** that a person's moves are in order, and fall within their employment.
 
@@ -255,9 +260,9 @@ they're printed. They don't rule out a crash.
   examples, the printed report is compared with a slow, separate model on random companies, whose units
   are renamed and share names, and whose jobs have gaps for `--max-gap` to bridge.
 - Which codes `--together` accepts, and that it changes no other row. That a listed unit with one row gives that row's
-  figures, that the order of the codes changes no figure, and whether a transfer across the Together row's edge counts
-  as a Reorg. Random lists of units are compared with the model, and with who really came or went on the day of a
-  reorganization.
+  figures, and that the order of the codes changes no figure. That the row never gains or loses someone who is in it on
+  two days running, or on neither. Random lists of units are compared with the model, and with who really came or went
+  on the day of a reorganization.
 
 test/large.py runs 600,000 job records in 5,000 teams, for which a report takes about a second and 270 MB,
 or 290 MB with a list of 800 reasons. `--together` with a few units adds about 0.3 seconds.
