@@ -46,3 +46,72 @@ or hinder a reader. The first nine exit with 0 and give no warning.
    and someone transfers out of it that day, `--chart then` shows WEB under OPS, with a Reorg in and a Transfer out.
 10. **Two kinds of ordinary record are refused.** One is a current job exported with the end 9999-12-31 and the reason
     `Current`. The other is a bridged weekend in which the old unit closes on Saturday, if the next opens on Monday.
+
+## 2027-01-07, at 76d2e55
+**One bug was found.** This review looked where the one above didn't.
+
+### The bug
+**A transfer between two teams counts against their common parent, if the parent and the old team both end that day.**
+
+    date,change,unit,name,parent,into
+    2020-01-01,open,ENG,Engineering,,
+    2020-01-01,open,TECH,Technology,,
+    2020-01-01,open,WEB,Web,ENG,
+    2020-01-01,open,APP,Apps,ENG,
+    2020-01-01,open,QA,Quality,ENG,
+    2025-06-02,merge,ENG,,,TECH
+    2025-06-02,merge,WEB,,,APP
+
+    employee,unit,type,start,end
+    e,WEB,staff,2024-01-08,
+    e,QA,staff,2025-06-02,
+
+Run these with `--as-of 2026-12-31 --chart then`.
+
+- **The right answer:** Engineering has a Reorg out and Technology a Reorg in, and neither has a Transfer in or out. Web
+  and Quality are both in Engineering, all of which joins Technology, so only the merger takes e from one division to
+  the other. SPEC.md says that a move between two teams is neither an arrival nor a departure for their common parent.
+  NOTES.md lets a transfer go straight from the old chart to the new only if both charts would make a detour, and
+  ENG/WEB to ENG/QA to TECH/QA makes none.
+- **What the program did:** Engineering has a Transfer out and Technology a Transfer in, and neither has a Reorg or a
+  Transfer within. For e, `--changes` lists only `transfer  from ENG/WEB to TECH/QA`. It exits with 0.
+
+It does the same if ENG closes as APP and QA move to TECH. It's right if WEB doesn't end, if the two mergers are a day
+apart in either order, or if ENG moves under TECH. The rows still balance, and today's chart is right.
+
+### What was tried
+Everything was run through the built program.
+- 6,000 random companies of 120 people, with bridged gaps and shuffled rows, against a new day-by-day model. It checked
+  whose records are refused, and the date and kind of each person's lines in `--changes`, with their places and implied
+  layoffs. It accepted any route without a detour for a transfer, so the bug was found by hand.
+- On those companies, under `--chart then`: all eleven headcount columns, rebuilt from `--changes`, and the captions'
+  names, "was" and "until". Under both charts: that two adjoining periods add up to the whole.
+- The example's jobs and chart cut short at every byte. A record inside a quoted cell, and the line numbers after it.
+  Files with only a header, ids and names that look like headings or paths, and misspelled and non-UTF-8 options.
+- README.md's release command on a clean clone. Its program prints the four reports in example/.
+- Other large inputs: 7,000 one-day jobs each for 100 people, 50,000 sibling teams with 50,000 reasons, 50,000 mergers
+  in a day, 5,000 spin-offs from one unit, a chain of 200 mergers, and 300 unused columns. Each took under 2 seconds.
+
+### For the owner to decide
+None of these breaks a written rule. They're worst first, and use the chart and reasons in example/, as of 2026-12-31,
+unless they say otherwise. All exit with 0 and give no warning.
+
+1. **An `--as-of` in the future passes recent hires at milestones that they haven't reached.** On 2027-01-07,
+   `--to 2027-12-31` is refused, but `--as-of 2027-12-31` shows someone hired three days ago as 1/1 100% at 6 months.
+   Should it warn when today is after the computer's date, or long after the last record?
+2. **A temporary posting ends the person's employment.** With `e,HELP,staff,2025-01-06,` and
+   `e,QA,acting,2025-03-03,2025-03-14`, e departs and is a loss at 90 days, though the first job has no end.
+3. **One resignation can give an intern program 0%.** Under `--reasons`, if 19 of 20 summer interns finish their term
+   and one resigns a week early, the last three milestones show 0/1 0%. README.md's warning shows only the 100% case.
+4. **A year mistyped into the future is ignored.** If an intern's next job starts in 2052 in place of 2025, they're an
+   early loss. If QA's move is dated 2062 in place of 2026, its later hires count for Engineering.
+5. **A wide `--max-gap` erases a dismissal.** Someone who leaves HELP on 2025-01-24 for Failed probation, and joins QA
+   on 2025-02-17, is a transfer and 1/1 100% at a year under `--max-gap 30`.
+6. **A shared id makes several people one.** Three jobs in different units for `TBD`, the first two with no end, are one
+   hire and two transfers.
+7. **A file that's cut short can pass.** Of the 723 ways to cut example/jobs.csv short, 86 give a report. In a file
+   whose last column is `end`, a cut just before that date turns a leaver into someone who stayed.
+8. **A conversion that comes with a transfer counts for the new unit.** An intern in HELP who becomes staff in WEB is
+   Engineering's conversion, and Operations shows none. Neither README.md nor NOTES.md says which unit gets it.
+9. **A long `--together` list widens every row,** since its caption is aligned with the rest. Thirty four-letter codes
+   make lines of 292 columns. At the extreme, 10,000 codes among 50,000 teams printed 6.9 GB.
