@@ -808,6 +808,45 @@ test "mistakes in the records are reported with their file and line" with scenar
   })
 }
 
+// Engineering has three teams, and Technology none. The next row would be on line 7.
+const two_divisions = """
+  date,change,unit,name,parent,into
+  2020-01-01,open,ENG,Engineering,,
+  2020-01-01,open,TECH,Technology,,
+  2020-01-01,open,WEB,Web,ENG,
+  2020-01-01,open,APP,Apps,ENG,
+  2020-01-01,open,QA,Quality,ENG,
+  """
+
+fn write_records(jobs_file: Str, chart_rows: Str = "") {
+  write_file("jobs.csv", jobs_file)
+  write_file("chart.csv", "{two_divisions}\n{chart_rows}")
+}
+
+test "a ditto mark is refused in each of the three files" with scenarios {
+  jobs_file = """
+    employee,unit,type,start,end,note
+    ada,WEB,staff,2025-01-06,,spring intake
+    ben,WEB,staff,2025-01-06,,"
+    cleo,WEB,staff,2025-01-06,2025-01-24,
+    dev,WEB,staff,2025-01-06,,"
+    """
+  chart_rows = """
+    2025-03-01,rename,WEB,",,
+    2025-04-01,move,WEB,,TECH,
+    2025-05-01,rename,APP,",,
+    """
+  list = "reason,kind,note\nManager,resigned,\"\nRole cut,layoff,\"\n"
+  message = "a lone quote, such as a ditto mark, would join this line to the next"
+  with_example(() => {
+    write_records(jobs_file)
+    expect run_command(example) == refusal(1, ["jobs.csv:3: {message}"])
+    write_records("{jobs_header}ada,WEB,staff,2025-01-06,", chart_rows)
+    expect run_command(example) == refusal(1, ["chart.csv:7: {message}"])
+    expect run_with_reasons("", list: list) == refusal(1, ["reasons.csv:2: {message}"])
+  })
+}
+
 test "a missing file or a backward period stops it from starting" with scenarios {
   with_example(() => {
     expect run_command("x chart.csv") == refusal(2, ["x: no such file or folder"])
