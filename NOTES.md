@@ -31,12 +31,15 @@
 14. For one listed unit that has one row in the headcount table, the Together row has the same figures as that
     unit's, in every table and under either chart.
 15. The Together row counts nobody twice, and never gains or loses someone who is in it on both days, or on neither.
+16. Ditto marks alone never make a record vanish from an accepted file.
 
 ## Other rules
 - Employee ids and unit codes are compared exactly, apart from spaces around them. Job types, leaving reasons
   and their kinds ignore case.
 - A line with only spaces and commas is skipped. Every other row needs as many cells as the header, and a
   column that's used can't be there twice.
+- A ditto mark is refused in the header too, and on a line that's otherwise blank. Tabs and other white space after it
+  count as spaces. It's a stray quote, so only a file's first is named.
 - A person has one job at a time, so overlapping or repeated records are refused.
 - A day that no job covers is a departure, unless `--max-gap` bridges it.
 - A job that starts after today can bridge a gap. Until it starts, its unit matters only for whether a split

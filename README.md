@@ -58,6 +58,11 @@ option or an unreadable file, and with 3 if the output couldn't be written.
 Both are comma-separated UTF-8 with a header, and dates are written as 2026-03-01. Rows and columns
 may be in any order, and other columns are ignored. See example/ for a pair.
 
+A quoted cell may have line breaks, with one limit. If it runs past its line, and there's nothing but spaces between
+its opening quote and the next comma or the line's end, it's refused with the line where it opens. That's how a ditto
+mark (a lone `"`) looks, and it would swallow the rows below it. So a cell of several lines can't begin with a line
+break or a comma. Any other quote that opens a cell, as in `"see above`, still takes in everything up to the next quote.
+
 **Jobs** has the columns `employee`, `unit`, `type`, `start` and `end`, with a row for each job.
 `unit` is a code from the chart, and `type` is any word, such as intern. `end` is the last day worked.
 If it's empty, the job lasts until the person's next one. A person's first row is taken as their hire,
@@ -246,6 +251,8 @@ Which column a transfer into or out of this row goes in is only tested.
   referee judges pairs of edits to a small chart, pairs of jobs around an edit, edits in and beside a bridged
   gap, and random companies with a mistake put in. The program has to refuse the same ones, and name only
   lines that are at fault.
+- That ditto marks never make a record vanish. They're put in every combination of cells in a small file, and random
+  quoted cells have to be read as written, or else refused on the right line.
 - That no move or conversion is missed or made up from a job record, where a reorganization takes people,
   and whether a new job on the day of one is a transfer. That includes a split or closure in a bridged gap
   being one reorganization. The referee checks everyone's place on each day, and the cause of each move.

@@ -43,10 +43,14 @@ pub fn read_rows<T: Owned>(
   columns: [Str],
   parse: fn(Row) -> T fails Problem,
 ) -> List<T> {
+  // The reader stops at a ditto mark, which it then finds to be a quote that isn't closed.
+  ditto_mark = find_ditto_mark(text)
+  readable = if ditto_mark is some(at) { text[..at + 1] } else { text }
+
   var items = List<T>(), problems = List<Problem>()
   {
     // csv.named_reader would refuse a repeated name that isn't used, and a short blank line.
-    var reader = csv.reader(text, ',')
+    var reader = csv.reader(readable, ',')
     header = read_header(edit reader, columns)
     while next_row(edit reader) {
       row = Row { reader, header }
@@ -63,11 +67,42 @@ pub fn read_rows<T: Owned>(
       items.push(item)
     }
   } catch csv.ParseError(e) {
-    problems.push(Problem { line: e.line, message: "{e.kind.message()}" })
+    message: Text = if e.kind == :unclosed_quote and ditto_mark is not none {
+      "a lone quote, such as a ditto mark, would join this line to the next"
+    } else {
+      "{e.kind.message()}"
+    }
+
+    problems.push(Problem { line: e.line, message })
   }
 
   reject_if_any(problems)
   items
+}
+
+// Finds the first quote that looks like a cell by itself, but opens one that runs past its line.
+// CSV allows that, but the cell would swallow every row up to the next quote.
+fn find_ditto_mark(text: Str) -> Int? {
+  var from = 0
+  while text[from..].find('"') is some(offset) {
+    opening = from + offset
+    closing = closing_quote(text, opening)
+    (first_line, later_lines) = text[opening + 1..(closing else text.size)].cut('\n')
+    if later_lines is not none and unicode.trim(first_line.cut(',').0).is_empty() { return opening }
+    from = (try closing) + 1
+  }
+
+  none
+}
+
+// Finds the quote that closes a cell, passing over any doubled ones.
+fn closing_quote(text: Str, opening: Int) -> Int? {
+  var at = opening + 1
+  loop {
+    at += try text[at..].find('"')
+    if text.get(at + 1) != '"' { return at }
+    at += 2
+  }
 }
 
 // Goes on to the next row that isn't blank. Returns false if there's none.
