@@ -63,6 +63,24 @@ test "if the common parent moves without the old team, the transfer comes first"
     == ["2025-06-01 transfer ENG/APP", "2025-06-01 reorganization OPS/ENG/APP"]
 }
 
+test "if the common parent ends with the old team, the transfer comes first" {
+  parent_ends = each("merge,ENG,,,OPS", "close,ENG,,,", "split,ENG,,,OPS;HELP")
+  team_ends = each("merge,WEB,,,HELP", "split,WEB,,,OPS;HELP")
+  rows = "2025-06-01,{parent_ends}\n2025-06-01,{team_ends}\n2025-06-01,move,APP,,OPS,"
+  expect moves_of(rows, "ann,APP,staff,2025-06-01,")
+    == ["2025-06-01 transfer ENG/APP", "2025-06-01 reorganization OPS/APP"]
+}
+
+test "a transfer out of a common parent that ends stays whole, if the old chart makes a detour" {
+  rows = """
+    2020-01-01,open,QA,Quality,APP,
+    2025-06-01,merge,ENG,,,OPS
+    2025-06-01,merge,WEB,,,HELP
+    2025-06-01,move,QA,,OPS,
+    """
+  expect moves_of(rows, "ann,QA,staff,2025-06-01,") == ["2025-06-01 transfer OPS/QA"]
+}
+
 test "another type of job is a conversion, unless it's a rehire or only differs in case" {
   rows = """
     ann,WEB,intern,2025-01-01,

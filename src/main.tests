@@ -847,6 +847,63 @@ test "a ditto mark is refused in each of the three files" with scenarios {
   })
 }
 
+const two_mergers = "2025-06-02,merge,ENG,,,TECH\n2025-06-02,merge,WEB,,,APP"
+
+test "a transfer between two teams doesn't count against a common parent that ends" with scenarios {
+  rows = "ada,WEB,staff,2024-01-08,\nada,QA,staff,2025-06-02,"
+  expected = """
+    Headcount from 2025-01-01 to 2026-12-31, under the chart of the time
+
+                                                                     Transfer  Reorg              Transfer  Reorg           Transfer
+    Unit                                    Opening  Hires  Rehires        in     in  Departures       out    out  Closing    within  Conversions
+    Whole organization                            1      0        0         0      0           0         0      0        1         1            0
+      Engineering [ENG] (until 2025-06-01)        1      0        0         0      0           0         0      1        0         1            0
+        Quality [QA] (until 2025-06-01)           0      0        0         1      0           0         0      1        0         0            0
+        Web [WEB] (until 2025-06-01)              1      0        0         0      0           0         1      0        0         0            0
+      Technology [TECH]                           0      0        0         0      1           0         0      0        1         0            0
+        Quality [QA]                              0      0        0         0      1           0         0      0        1         0            0
+
+    Retention of those who started from 2025-01-01 to 2026-12-31, as of 2026-12-31
+
+                                    Left in  Still here  Still here   Still here  Still here
+    Unit                Started  first year  at 30 days  at 90 days  at 6 months   at 1 year
+    Whole organization        0           0           -           -            -           -
+
+    Starters count for the unit that hired them, and only at milestones they've had time to reach.
+    """
+  with_example(() => {
+    write_records("{jobs_header}{rows}", two_mergers)
+    expect run_command("{example} --chart then") == prints(expected)
+  })
+}
+
+test "a transfer inside a unit that ends is listed ahead of the reorganization" with scenarios {
+  jobs_file = """
+    employee,unit,type,start,end,note
+    ada,WEB,staff,2024-01-08,,"asked to move,
+    and was told yes"
+    ada,QA,staff,2025-06-02,,\"\"
+    ben,ENG,staff,2024-01-08,,","
+    ben,QA,staff,2025-06-02,,
+    cleo,WEB,staff,2024-01-08,,
+    cleo,TECH,staff,2025-06-02,,
+    """
+  expected = """
+    Date        Employee  Change          Detail
+    2025-06-02            reorganization  ENG merged into TECH
+    2025-06-02            reorganization  WEB merged into APP
+    2025-06-02  ada       transfer        from ENG/WEB to ENG/QA
+    2025-06-02  ada       reorganization  from ENG/QA to TECH/QA
+    2025-06-02  ben       transfer        from ENG to ENG/QA
+    2025-06-02  ben       reorganization  from ENG/QA to TECH/QA
+    2025-06-02  cleo      transfer        from ENG/WEB to TECH
+    """
+  with_example(() => {
+    write_records(jobs_file, two_mergers)
+    expect run_command("{example} --changes") == prints(expected)
+  })
+}
+
 test "a missing file or a backward period stops it from starting" with scenarios {
   with_example(() => {
     expect run_command("x chart.csv") == refusal(2, ["x: no such file or folder"])
