@@ -236,12 +236,19 @@ fn Company.work(edit self, name: Str, spin_offs: [(Text, Text)]) {
 }
 
 // It's made under today's chart, or else yesterday's, or else from the one to the other.
+// Yesterday's comes first if today's would take the person out of a team that has ended, and held
+// both of theirs.
 fn Company.transfer(edit self, from: Route, to: Route) {
   yesterday = @states[@states.size - 1]
   old_team = from[from.size - 1]
   new_team = to[to.size - 1]
   var ends: List<(Route, Route)> = [(@now.route(old_team), to)]
-  if yesterday.teams.has(new_team) { ends.push((from, yesterday.route(new_team))) }
+  if yesterday.teams.has(new_team) {
+    held_both = from.filter(code => yesterday.route(new_team).has(code))
+    leaves_ended_team =
+      @now.route(old_team)[1..].any(code => not @now.teams[code].is_open and held_both.has(code))
+    ends.insert(if leaves_ended_team { 0 } else { 1 }, (from, yesterday.route(new_team)))
+  }
 
   shared = Set.of(from).intersection(Set.of(to))
   either = Set.of(from + to)

@@ -57,6 +57,11 @@ fn judge_job(org: Chart, from: Str, to: Str) {
   before = line_of(org, from, eve)
   after = line_of(org, to, today)
 
+  // This is where the transfer would lead under the old chart.
+  stop = line_of(org, to, eve)
+  is_detour =
+    codes.any(code => before.has(code) == after.has(code) and stop.has(code) != before.has(code))
+
   for code in codes {
     var transfers = 0, crossings = 0
     for row, label in view.labels {
@@ -75,6 +80,10 @@ fn judge_job(org: Chart, from: Str, to: Str) {
       // They may go from one of its rows to the other, just before leaving or just after joining.
       else => expect crossings == 1 or crossings == 3 and has_moved
     }
+
+    // If a unit held both teams until it ended, it's the ending that took the person out of it.
+    has_ended = line_of(org, code, today) == []
+    if has_ended and before.has(code) and stop.has(code) and not is_detour { expect transfers == 0 }
   }
 
   if staff[0].moves is [move] and move.cause == :transfer {
@@ -124,6 +133,28 @@ test "a unit only gains or loses someone who really came or went, after many edi
   }
 
   expect not edits.is_empty()
+}
+
+test "a unit only gains or loses someone who really came or went, as many units end" (seed: u32) {
+  var rng = random.new(seed), accepted = 0
+  while accepted < 10 {
+    var edits = List<Text>()
+    for unit in codes.filter(code => code != "NEW") {
+      var others = codes.filter(code => code != unit and code != "NEW")
+      rng.shuffle(edit others)
+      fates: List<Text> = [
+        "merge,{unit},,,{others[0]}",
+        "split,{unit},,,{others[0]};{others[1]}",
+        "close,{unit},,,",
+        "move,{unit},,{others[0]},",
+        "move,{unit},,,",
+        "rename,{unit},Other,,",
+      ]
+      edits.push("{today},{fates[rng.below(fates.size)]}")
+    }
+
+    if judge(edits) { accepted += 1 }
+  }
 }
 
 // Returns a row's Transfer in, Reorg in, Transfer out, Reorg out and Transfer within.
