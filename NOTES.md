@@ -68,7 +68,8 @@
 - A departure on the day of a reorganization belongs to the old chart, and a hire to the new.
 - A transfer that day belongs to the new chart too, unless that would take the person through a unit they're
   in on neither day, or out of one they're in on both. Then it belongs to the old chart, or if that would do
-  the same, it goes straight from their place in the one to their place in the other.
+  the same, it goes straight from their place in the one to their place in the other. README.md gives one more case in
+  which it belongs to the old chart, for a unit that ends. A unit holds itself, so that includes its own staff.
 - Someone may pass through a unit on the day that it ends. If a team ends as its parent moves, someone who transfers
   out within the new chart first moves with it. `--changes` lists that step, and under `--chart then` the team gets
   a row with a Reorg in and a Transfer out, but no headcount on any day.

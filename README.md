@@ -114,6 +114,11 @@ chart of the time, that unit's rows and those above them count a Reorg out or Re
 or joins them, as for their colleagues. Those of them that hold the person afterward count a Transfer within.
 Only the rows below count the Transfer out and Transfer in.
 
+If a transfer would count as a Transfer out of a unit that ends that day, and that held both of the person's units the
+day before, it's made under the old chart, and a reorganization follows it. So if WEB and its parent ENG both merge
+away, someone who goes from WEB to ENG's team QA is a Transfer within ENG, and then a Reorg out. The exception is when
+the old chart would take them through a unit that they're in on neither day, or out of one that they're in on both.
+
 ## Why people left
     out/retention example/jobs.csv example/chart.csv --as-of 2026-12-31 --reasons example/reasons.csv
 
@@ -258,7 +263,8 @@ Which column a transfer into or out of this row goes in is only tested.
   being one reorganization. The referee checks everyone's place on each day, and the cause of each move.
 - That such a transfer makes no detour. It may be recorded as two moves, which the proofs count one at a time.
   So each unit's arrivals and departures are also compared with who really came or went that day, and a unit
-  that holds the person on both days has to count no Transfer in or out.
+  that holds the person on both days has to count no Transfer in or out. Nor may one that held both of their units
+  and ends that day, unless the old chart would make a detour.
 - Reading the list of reasons, matching them in any case, and accepting every reason that should be accepted or
   ignored. That reasons never change the headcount table: random companies are run with and without them, and both
   reports are compared with the model below.

@@ -247,7 +247,8 @@ fn Trail.start_job(edit self, org: Chart, job: Job) {
 
   // If a unit above both teams moves on the same day, that part of the way is its doing, and
   // mustn't count as a transfer out of it. So the transfer is made within the new chart, or else
-  // within the old one, provided that this takes the person on no detour.
+  // within the old one, provided that this takes the person on no detour. The old one comes first
+  // if such a unit has ended, and the new one would have the person transfer out of it.
   destination = org.units[to].place_on(day)
   with_old_team = org.units[from].place_on(day)
   with_new_team = if org.units[to].opened < day {
@@ -256,7 +257,9 @@ fn Trail.start_job(edit self, org: Chart, job: Job) {
     destination
   }
 
-  if is_on_the_way(org, @place, with_old_team, destination) {
+  needs_old_chart = share_ended_unit(org, with_old_team, with_new_team, day)
+    and is_on_the_way(org, @place, with_new_team, destination)
+  if not needs_old_chart and is_on_the_way(org, @place, with_old_team, destination) {
     @go(day, :reorganization, with_old_team)
     @go(day, :transfer, destination)
   } else if is_on_the_way(org, @place, with_new_team, destination) {
@@ -274,6 +277,12 @@ fn is_on_the_way(org: Chart, origin: PlaceId, stop: PlaceId, destination: PlaceI
   after = org.lineage(destination)
   before.all(unit => between.has(unit) or not after.has(unit))
     and between.all(unit => before.has(unit) or after.has(unit))
+}
+
+// Says whether both places are inside one unit that has ended by this day.
+fn share_ended_unit(org: Chart, first: PlaceId, second: PlaceId, day: Day) -> Bool {
+  org.lineage(first)
+    .any(unit => org.units[unit].has_ended_by(day) and org.lineage(second).has(unit))
 }
 
 // Says whether the chart sends people from one unit to another on this day.

@@ -71,6 +71,11 @@ test "if the common parent ends with the old team, the transfer comes first" {
     == ["2025-06-01 transfer ENG/APP", "2025-06-01 reorganization OPS/APP"]
 }
 
+test "if the old team outlives the common parent, the transfer still comes second" {
+  expect moves_of("2025-06-01,merge,ENG,,,OPS", "ann,APP,staff,2025-06-01,")
+    == ["2025-06-01 reorganization OPS/WEB", "2025-06-01 transfer OPS/APP"]
+}
+
 test "a transfer out of a common parent that ends stays whole, if the old chart makes a detour" {
   rows = """
     2020-01-01,open,QA,Quality,APP,
