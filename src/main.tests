@@ -576,6 +576,13 @@ test "mistakes in the reasons are reported with their file and line" with scenar
   })
 }
 
+test "a listed reason is refused on a job with no end, even if another follows" with scenarios {
+  with_example(() => {
+    expect run_with_reasons("ada,WEB,staff,2025-01-06,,Better pay\nada,WEB,staff,2026-06-01,,")
+      == refusal(1, ["jobs.csv:2: the job has the leaving reason 'Better pay', but no end"])
+  })
+}
+
 // A company for --together, in which LAB closes, QA moves and DESK merges.
 const trial_chart = """
   date,change,unit,name,parent,into
