@@ -52,6 +52,11 @@ pub fn employments(
     every spell in spells { has_fitting_reason(spell, list) }
   }
 
+  // A job that someone is said to have left is never taken to go on.
+  claim if succeeds and reasons is some(list) {
+    every spell in spells { ends_where_left(spell, list) }
+  }
+
   // Each departure's kind comes from the last job of its own spell, or else from a closure.
   claim if succeeds and reasons is some(list) {
     every person in result {

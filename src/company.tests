@@ -77,8 +77,8 @@ pub fn Company.jobs_file_with_reasons(self, edit rng: random.Rng) -> Text {
   var text = "employee,unit,type,start,end,reason"
   for name, rows in @job_rows {
     for at, row in reverse rows {
-      ignored =
-        ["", "Current", "Role cut", "Manager"][rng.below(if at == rows.size - 1 { 2 } else { 4 })]
+      has_end = not row.ends_with(",")
+      ignored = ["", "Current", "Role cut", "Manager"][rng.below(if has_end { 4 } else { 2 })]
       reason: Text =
         @exits.first_where(exit => exit.name == name and exit.job == at)?.reason else ignored
       text.add("\n{row},{if rng.below(2) == 0 { reason } else { reason.upper_ascii() }}")

@@ -73,6 +73,13 @@ spec fn has_fitting_reason(spell: Spell, reasons: Reasons) -> Bool {
   job.reason.is_empty() or (reasons.find(job.reason) is none) == (job.end is none)
 }
 
+// Says whether every job that has a listed reason has an end.
+spec fn ends_where_left(spell: Spell, reasons: Reasons) -> Bool {
+  every job in spell.jobs {
+    job.reason.is_empty() or reasons.find(job.reason) is none or job.end is not none
+  }
+}
+
 // Says whether this is the person's spell, and their departure has the kind and reason that it
 // calls for.
 spec fn is_explained_by(person: Employment, spell: Spell, org: Chart, reasons: Reasons) -> Bool {

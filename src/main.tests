@@ -1169,6 +1169,31 @@ test "a slip in a random company's records is refused just if it's a contradicti
   })
 }
 
+test "every job that has a listed reason and no end is named, and no other" (seed: u32)
+    with scenarios {
+  simulated = simulate_company(seed)
+  var rng = random.new(seed), files = files_of(simulated), wrong = List<Int>()
+  var rows: List<Text> = simulated.jobs_file_with_reasons(edit rng).lines().map(row => copy row)
+  for at, edit row in rows {
+    job = copy row.cut_last(',').0
+    if not job.ends_with(",") or rng.below(2) == 0 { continue }
+    row = "{job},{company.reasons[rng.below(company.reasons.size)].0.upper_ascii()}"
+    wrong.push(at + 1)
+  }
+
+  files["jobs.csv"] = rows.join("\n")
+  files["reasons.csv"] = company.reasons_file()
+  options = "--max-gap {simulated.max_gap} --as-of 2025-01-01 --reasons reasons.csv"
+  with_example(() => {
+    printed = run_on_files(files, options)
+    if wrong.is_empty() {
+      expect printed.exit_code == 0
+    } else {
+      expect refused_lines(printed, "jobs.csv") == wrong
+    }
+  })
+}
+
 test "every malformed row is named, even one that's still to come" (seed: u32) with scenarios {
   company = simulate_company(seed)
   var rng = random.new(seed)
