@@ -58,11 +58,10 @@
 - A cell that a chart change doesn't use has to be empty.
 - A refusal needn't list every mistake. It has all of one file's malformed rows (up to any with a stray
   quote or carriage return), or the chart's first contradiction, or each job that overlaps the one just
-  before it, or each spell's first conflict with the chart and any mistake in its leaving reason. A repeat in
+  before it, or each spell's first conflict with the chart and every mistake in its leaving reasons. A repeat in
   the list of reasons counts as a malformed row.
 - Rows dated after today are checked for their form, and jobs for overlaps and their leaving reasons, but not
   against the chart. So a last job that ends on 9999-12-31 can't have an unlisted reason, such as Current.
-- An unlisted reason on a last job with no end is ignored.
 - The list of reasons may be empty, apart from its header.
 - An empty reason on the day that the person's unit splits or merges is unknown. Only a closure makes it a layoff.
 - A departure on the day of a reorganization belongs to the old chart, and a hire to the new.

@@ -129,7 +129,7 @@ kind or a repeated reason is refused. The jobs file then needs a `reason` column
 | On | A listed reason | An unlisted one | An empty cell |
 |-|-|-|-|
 | a job that the person departs from | gives the departure its kind | is refused, whatever its date | is `layoff` if the departure is dated on the day that their unit, after any mergers, closes, and otherwise `unknown` |
-| their last job, if it has no end | is refused | is ignored | is ignored |
+| any job that has no end, last or not | is refused, whatever its date | is ignored | is ignored |
 | any other job, even before a bridged gap | is ignored | is ignored | is ignored |
 
 Resigned, dismissed and unknown are losses. Someone whose departure is planned or a layoff counts as still here
@@ -220,7 +220,7 @@ A *spell* is one person's jobs from a hire or rehire to their departure. A *move
   leads to the unit that the record names. So the chart alone never makes one.
 - With `--reasons`, a departure has the kind of the listed reason that was found for its last job. If that cell is
   empty, it's a layoff just when the unit that the person was last placed in closes that day, and otherwise unknown.
-  No job that someone departs from has an unlisted reason, and no last job without an end has a listed one.
+  No job that someone departs from has an unlisted reason, and no job without an end has a listed one.
   Finding a reason in the list is only tested. Without `--reasons`, every departure is unknown.
 
 **Proved of the counting,** whatever changes were found and whichever chart is chosen:

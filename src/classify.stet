@@ -10,7 +10,7 @@ import ./jobs { Job, Spell }
 import ./leaving { Leaving, Reasons }
 
 // Leaves out whatever comes after `as_of`. It reports every spell's first conflict with the chart,
-// and any mistake in its leaving reason, even one that's still to come.
+// and every mistake in its leaving reasons, even one that's still to come.
 pub fn employments(
   spells: [Spell],
   org: Chart,
@@ -91,6 +91,7 @@ pub fn employments(
       every each in spells[..at] { starts_in_open_units(each, org, as_of) }
     }
 
+    if reasons is some(list) { problems.append(missing_ends(spell, list)) }
     stated = stated_leaving(spell, reasons) catch problem {
       problems.push(problem)
       none
@@ -118,23 +119,34 @@ fn departure_by(spell: Spell, as_of: Day) -> Day? {
   if spell.end() is some(end) and end < as_of { end + 1 } else { none }
 }
 
-// Only the reason on a spell's last job is read, since nobody departs from the others.
+// A job with no end lasts until the next, so a forgotten end on any job would hide a departure.
+fn missing_ends(spell: Spell, reasons: Reasons) -> List<Problem> {
+  claim result.is_empty() == ends_where_left(spell, reasons)
+
+  var problems = List<Problem>()
+  for job in spell.jobs {
+    if job.end is none and not job.reason.is_empty() and reasons.find(job.reason) is some(id) {
+      problems.push(Problem {
+        line: job.line,
+        message: "the job has the leaving reason '{reasons.listed[id].wording}', but no end",
+      })
+    }
+  }
+
+  problems
+}
+
+// Only a spell's last job can explain a departure, since nobody departs from the others.
 fn stated_leaving(spell: Spell, reasons: Reasons?) -> Leaving? {
   list = try reasons
   job = spell.last()
-  if job.reason.is_empty() { return none }
-  match (list.find(job.reason), job.end) {
-    (some(id), some(_)) => Leaving { kind: list.listed[id].kind, reason: id }
-    (some(id), none) => fail Problem {
-      line: job.line,
-      message: "the job has the leaving reason '{list.listed[id].wording}', but no end",
-    }
-    (none, some(_)) => fail Problem {
-      line: job.line,
-      message: "the reason '{job.reason}' isn't in the list of reasons",
-    }
-    (none, none) => none
+  if job.reason.is_empty() or job.end is none { return none }
+  id = list.find(job.reason) else fail Problem {
+    line: job.line,
+    message: "the reason '{job.reason}' isn't in the list of reasons",
   }
+
+  Leaving { kind: list.listed[id].kind, reason: id }
 }
 
 // Explains a departure that has no reason on record.

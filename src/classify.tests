@@ -187,8 +187,21 @@ test "a wrong reason is refused whatever its date, and hides no conflict with th
 
 test "the reason on a job that leads to another is ignored, even if that one is still to come" {
   end = each("", "2026-12-30", "2027-01-01")
-  rows =
-    "ann,WEB,staff,2025-01-01,{end},{each("Role cut", "Promotion")}\nann,APP,staff,2027-01-02,,"
+  reason = if end == "" { "Promotion" } else { each("Role cut", "Promotion") }
+  rows = "ann,WEB,staff,2025-01-01,{end},{reason}\nann,APP,staff,2027-01-02,,"
   [ann] = staff_with_reasons(chart_with(""), rows, max_gap: 2) else panic("she never leaves")
   expect ann.departure is none and ann.why_left == Leaving {}
+}
+
+test "a listed reason is refused on each job with no end, even one that's still to come" {
+  rows = """
+    ann,WEB,staff,2025-01-01,,Role cut
+    ann,APP,staff,2027-01-02,,manager
+    ann,WEB,staff,2028-01-01,2028-01-31,Retired
+    """
+  expect problems(() => { _ = kinds_of("", rows) }) == [
+    "2: the job has the leaving reason 'Role cut', but no end",
+    "3: the job has the leaving reason 'Manager', but no end",
+    "4: the reason 'Retired' isn't in the list of reasons",
+  ]
 }
