@@ -911,6 +911,39 @@ test "a transfer inside a unit that ends is listed ahead of the reorganization" 
   })
 }
 
+test "a closure within --max-gap days of a departure makes it a layoff, once it has happened"
+    with scenarios {
+  jobs_file = """
+    employee,unit,type,start,end,reason
+    ada,QA,staff,2024-11-04,2025-02-28,
+    ben,QA,staff,2024-11-04,2025-02-27,
+    cleo,QA,staff,2024-11-04,2025-02-28,Better pay
+    dev,WEB,staff,2024-11-04,2025-02-28,
+    """
+  afterward = """
+    Date        Employee  Change          Detail
+    2025-02-28  ben       departure       from ENG/QA (unknown)
+    2025-03-01  ada       departure       from ENG/QA (layoff)
+    2025-03-01  cleo      departure       from ENG/QA (resigned: Better pay)
+    2025-03-01  dev       departure       from ENG/WEB (unknown)
+    2025-03-03            reorganization  QA closed
+    2025-03-03            reorganization  WEB merged into APP
+    """
+  on_sunday = """
+    Date        Employee  Change     Detail
+    2025-02-28  ben       departure  from ENG/QA (unknown)
+    2025-03-01  ada       departure  from ENG/QA (unknown)
+    2025-03-01  cleo      departure  from ENG/QA (resigned: Better pay)
+    2025-03-01  dev       departure  from ENG/WEB (unknown)
+    """
+  command = "jobs.csv chart.csv --from 2025-01-01 --max-gap 2 --reasons reasons.csv --changes"
+  with_example(() => {
+    write_records(jobs_file, "2025-03-03,close,QA,,,\n2025-03-03,merge,WEB,,,APP")
+    expect run_command("{command} --as-of 2026-12-31") == prints(afterward)
+    expect run_command("{command} --as-of 2025-03-02") == prints(on_sunday)
+  })
+}
+
 test "a missing file or a backward period stops it from starting" with scenarios {
   with_example(() => {
     expect run_command("x chart.csv") == refusal(2, ["x: no such file or folder"])
