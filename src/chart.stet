@@ -52,11 +52,11 @@ pub spec fn Chart.is_place_of(self, place: PlaceId, code: Str) -> Bool {
   @places.get(Int(place)) is some(found) and @units.get(Int(found.unit))?.code == code
 }
 
-// Says whether this place's unit closes on this day.
-pub spec fn Chart.closes_on(self, place: PlaceId, day: Day) -> Bool {
+// Says whether this place's unit closes on one of these two days, or between them.
+pub spec fn Chart.closes_between(self, place: PlaceId, first: Int, last: Int) -> Bool {
   @places.get(Int(place)) is some(found)
     and @units.get(Int(found.unit))?.ending is some(ending)
-    and ending.day == day
+    and first <= ending.day <= last
     and ending.value is :closed
 }
 

@@ -16,6 +16,7 @@ pub fn employments(
   org: Chart,
   as_of: Day,
   reasons: Reasons? = none,
+  max_gap: Size = 0,
 ) -> List<Employment> {
   proved require jobs.are_in_sequence(spells)
 
@@ -60,7 +61,7 @@ pub fn employments(
   // Each departure's kind comes from the last job of its own spell, or else from a closure.
   claim if succeeds and reasons is some(list) {
     every person in result {
-      any spell in spells { is_explained_by(person, spell, org, list) }
+      any spell in spells { is_explained_by(person, spell, org, list, max_gap) }
     }
   }
 

@@ -148,11 +148,11 @@ test "everyone who is in a unit that doesn't exist is reported" {
   ]
 }
 
-fn kinds_of(chart_rows: Str, job_rows: Str) -> List<leaving.Kind> {
-  staff_with_reasons(chart_with(chart_rows), job_rows).map(person => person.why_left.kind)
+fn kinds_of(chart_rows: Str, job_rows: Str, max_gap: Size = 0) -> List<leaving.Kind> {
+  staff_with_reasons(chart_with(chart_rows), job_rows, max_gap).map(person => person.why_left.kind)
 }
 
-test "an empty reason is a layoff only on the day that the person's own unit closes" {
+test "with no gap allowed, an empty reason is a layoff only on the day that the person's own unit closes" {
   job = "ann,WEB,staff,2025-01-01,2025-05-31,"
   expect kinds_of("2025-06-01,close,WEB,,,", job) == [:layoff]
   expect kinds_of("2025-06-01,close,WEB,,,", "{job}Term ended") == [:planned]
@@ -160,6 +160,19 @@ test "an empty reason is a layoff only on the day that the person's own unit clo
   expect kinds_of("2025-06-02,close,WEB,,,", job) == [:unknown]
   other = each("close,APP,,,", "merge,WEB,,,APP", "split,WEB,,,APP;HELP")
   expect kinds_of("2025-06-01,{other}", job) == [:unknown]
+}
+
+test "a later closure makes a layoff within the gap, unless the person's unit ends another way" {
+  job = "ann,WEB,staff,2025-01-01,2025-05-31,"
+  date = each(1..=4)
+  max_gap: Size = each(0, 1, 2, 1 << 56)
+  closure = "2025-06-0{date},close,WEB,,,"
+  expect kinds_of(closure, job, max_gap) == [if date - 1 <= max_gap { :layoff } else { :unknown }]
+  expect kinds_of(closure, "{job}Manager", max_gap) == [:resigned]
+  for other in ["merge,WEB,,,APP", "split,WEB,,,APP;HELP", "split,WEB,,,WEB;APP"] {
+    expect kinds_of("2025-06-0{date},{other}\n2025-06-0{date + 1},close,APP,,,", job, max_gap)
+      == [:unknown]
+  }
 }
 
 test "without a list of reasons, a closure makes no layoff" {

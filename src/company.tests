@@ -21,7 +21,7 @@ pub data Event {
 }
 
 // A departure. `job` is the position of the person's last job among their rows.
-pub data Exit { name: Text, job: Int, worker: Worker, date: Date, kind: Text, reason: Text }
+pub data Exit { name: Text, job: Int, worker: Worker, date: Date, reason: Text }
 
 // Each has its kind. They aren't in order of either.
 pub const reasons: List<(Text, Text)> = [
@@ -129,6 +129,7 @@ fn Company.rename_team(edit self) {
 fn Company.live_one_day(edit self) {
   var settled = Set<Text>(), spin_offs = List<(Text, Text)>()
   if @states.is_empty() { settled.extend(@open_codes()) }
+  if @rng.below(3) == 0 { @close_leavers_team() }
   for _ in 0..@rng.below(4) { @edit_chart(edit settled, edit spin_offs) }
   if @rng.below(2) == 0 { @rename_team() }
   for name in ["ann", "bo", "cy", "di", "ed", "flo"] {
@@ -136,6 +137,15 @@ fn Company.live_one_day(edit self) {
   }
 
   @states.push(@now)
+}
+
+// Closes the team that someone last departed from, if it can be, since chance alone seldom would.
+fn Company.close_leavers_team(edit self) {
+  code = copy (@exits.last()?.worker.route.last() else return)
+  codes = @open_codes()
+  if codes.size > 1 and codes.has(code) and not codes.any(each => @now.teams[each].parent == code) {
+    @end_team(code, "close", [])
+  }
 }
 
 // Makes one random edit, unless it would be invalid. `settled` units can't be edited again today.
@@ -276,10 +286,8 @@ fn Company.end_job(edit self, name: Str, last_day: Date) {
 }
 
 fn Company.note_exit(edit self, name: Str, worker: Worker) {
-  team = @now.teams[worker.route[worker.route.size - 1]]
-  unstated: (Text, Text) = ("", if team.is_open or team.heirs != [] { "unknown" } else { "layoff" })
-  (reason, kind) = if @rng.below(3) == 0 { unstated } else { reasons[@rng.below(reasons.size)] }
-  @exits.push(Exit { name, job: @job_rows[name].size - 1, worker, date: @now.date, kind, reason })
+  reason: Text = if @rng.below(3) == 0 { "" } else { reasons[@rng.below(reasons.size)].0 }
+  @exits.push(Exit { name, job: @job_rows[name].size - 1, worker, date: @now.date, reason })
 }
 
 fn Company.note(edit self, kind: Str, from: [Text], to: [Text]) {

@@ -82,7 +82,13 @@ spec fn ends_where_left(spell: Spell, reasons: Reasons) -> Bool {
 
 // Says whether this is the person's spell, and their departure has the kind and reason that it
 // calls for.
-spec fn is_explained_by(person: Employment, spell: Spell, org: Chart, reasons: Reasons) -> Bool {
+spec fn is_explained_by(
+  person: Employment,
+  spell: Spell,
+  org: Chart,
+  reasons: Reasons,
+  max_gap: Size,
+) -> Bool {
   if person.employee != spell.first().employee or person.start != spell.first().start {
     return false
   }
@@ -91,8 +97,8 @@ spec fn is_explained_by(person: Employment, spell: Spell, org: Chart, reasons: R
   Leaving { kind, reason } = person.why_left
   wording = spell.jobs[spell.jobs.size - 1].reason
   if wording.is_empty() {
-    reason is none
-      and kind == if org.closes_on(person.last_place(), gone) { :layoff } else { :unknown }
+    is_closing = org.closes_between(person.last_place(), gone, gone + max_gap)
+    reason is none and kind == if is_closing { :layoff } else { :unknown }
   } else {
     reason is some(id) and reasons.find(wording) == id and reasons.listed.get(Int(id))?.kind == kind
   }

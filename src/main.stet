@@ -82,7 +82,10 @@ fn run(options: Options) {
     options.jobs_file,
     () => jobs.read_spells(jobs_text, options.max_gap, has_reasons: reasons is not none),
   )
-  staff = blaming(options.jobs_file, () => classify.employments(spells, org, as_of, reasons))
+  staff = blaming(
+    options.jobs_file,
+    () => classify.employments(spells, org, as_of, reasons, options.max_gap),
+  )
 
   output = if options.changes {
     changes.as_text(org, all_edits, staff, period, reasons)

@@ -1063,6 +1063,24 @@ test "the report with reasons matches the slow model too" (
   })
 }
 
+test "with no reasons on record, the layoffs are just the slow model's" (seed: u32) with scenarios {
+  simulated = simulate_company(seed)
+  var files = files_of(simulated)
+  files["jobs.csv"] = "{files["jobs.csv"]}\n".replace("\n", ",\n").replace("end,", "end,reason")
+  files["reasons.csv"] = company.reasons_file()
+  options = "--max-gap {simulated.max_gap} --reasons reasons.csv --changes --from 2024-01-01"
+  with_example(() => {
+    // On the day of a departure, a closure that would explain it may be still to come.
+    for today in simulated.exits.map(exit => exit.date) {
+      printed = run_on_files(files, "{options} --as-of {today}")
+      lines = printed.stdout.lines().map(line => line.words().list())
+      departures = lines.filter(words => words.has("departure"))
+      expect departures.map(words => "{words[0]} {words[1]} {words[words.size - 1]}")
+        == model.unexplained_exits(simulated, today)
+    }
+  })
+}
+
 // Returns the words of every line but the Together rows, whose caption may widen the first column.
 fn other_lines(printed: CommandResult) -> List<Text> {
   lines = printed.stdout.lines().filter(line => not line.starts_with("Together ["))

@@ -46,12 +46,13 @@ pub fn expected_tables(company: Company, question: Question) -> Tables {
     if not question.has_reasons { continue }
     exits = model.exits(row)
     if row.size == 1 or exits != [] {
-      tables.why_left[row] = "{model.caption(row)} {by_kind(exits)}"
+      tables.why_left[row] = "{model.caption(row)} {model.by_kind(exits)}"
     }
 
     early = model.early_exits(row)
     if row.size == 1 or early != [] {
-      tables.why_left_early[row] = "{model.caption(row)} {by_kind(early)} {top_reason(early)}"
+      tables.why_left_early[row] =
+        "{model.caption(row)} {model.by_kind(early)} {model.top_reason(early)}"
     }
   }
 
@@ -66,6 +67,15 @@ pub fn listable_codes(company: Company, question: Question) -> List<Text> {
   model = Model { company, question, today: state_on(company, question.today) }
   model.today.teams.keys()
     .filter(code => not question.is_todays_chart or model.route_today(code).last() == code)
+}
+
+// Lists each departure up to today, as in "2024-03-01 ann (layoff)", if no job has a reason.
+pub fn unexplained_exits(company: Company, today: Date) -> List<Text> {
+  question = Question { from: today, to: today, today, is_todays_chart: true }
+  model = Model { company, question, today: state_on(company, today) }
+  company.exits
+    .filter(exit => exit.date <= today)
+    .map(exit => "{exit.date} {exit.name} ({model.kind_of(Exit { ..exit, reason: "" })})")
 }
 
 fn state_on(company: Company, date: Date) -> State {
@@ -219,13 +229,23 @@ fn Model.exit_of(self, name: Str, start: Date) -> Exit {
     else panic("they have left")
 }
 
-fn by_kind(exits: [Exit]) -> Text {
-  kinds = ["resigned", "dismissed", "unknown", "planned", "layoff"]
-  "{exits.size} {kinds.map(kind => "{exits.count(exit => exit.kind == kind)}").join(" ")}"
+fn Model.kind_of(self, exit: Exit) -> Text {
+  if reasons.first_where(((reason, _)) => reason == exit.reason) is some((_, kind)) { return kind }
+  last_chance = min(later(exit.date, @company.max_gap), @question.today)
+  code = exit.worker.route[exit.worker.route.size - 1]
+  has_closed = state_on(@company, last_chance).teams.get(code) is some(team)
+    and not team.is_open
+    and team.heirs.is_empty()
+  if has_closed { "layoff" } else { "unknown" }
 }
 
-fn top_reason(exits: [Exit]) -> Text {
-  counted = exits.filter(exit => exit.kind == "resigned" or exit.kind == "dismissed")
+fn Model.by_kind(self, exits: [Exit]) -> Text {
+  kinds = ["resigned", "dismissed", "unknown", "planned", "layoff"]
+  "{exits.size} {kinds.map(kind => "{exits.count(exit => @kind_of(exit) == kind)}").join(" ")}"
+}
+
+fn Model.top_reason(self, exits: [Exit]) -> Text {
+  counted = exits.filter(exit => @kind_of(exit) is "resigned" | "dismissed")
   for count in reverse 1..=counted.size {
     for (reason, _) in reasons {
       if counted.count(exit => exit.reason == reason) == count { return "{reason} ({count})" }
@@ -238,7 +258,7 @@ fn top_reason(exits: [Exit]) -> Text {
 fn Model.is_judged(self, name: Str, start: Date, date: Date) -> Bool {
   if date > @question.today { return false }
   if not @question.has_reasons or @is_still_here(name, start, date) { return true }
-  @exit_of(name, start).kind is not "planned" | "layoff"
+  @kind_of(@exit_of(name, start)) is not "planned" | "layoff"
 }
 
 fn Model.retention(self, row: Route) -> List<Text> {
