@@ -63,7 +63,8 @@
 - Rows dated after today are checked for their form, and jobs for overlaps and their leaving reasons, but not
   against the chart. So a last job that ends on 9999-12-31 can't have an unlisted reason, such as Current.
 - The list of reasons may be empty, apart from its header.
-- An empty reason on the day that the person's unit splits or merges is unknown. Only a closure makes it a layoff.
+- An empty reason is unknown if the person's unit merges just after they've left, even into one that then closes
+  within `--max-gap` days. A closure after `--to` still makes a layoff, if it's by today.
 - A departure on the day of a reorganization belongs to the old chart, and a hire to the new.
 - A transfer that day belongs to the new chart too, unless that would take the person through a unit they're
   in on neither day, or out of one they're in on both. Then it belongs to the old chart, or if that would do

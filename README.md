@@ -46,7 +46,7 @@ the chart of the time, and the changes behind them:
 | `--from DATE` | The period's first day. | January 1 of the year before `--to` |
 | `--to DATE` | The period's last day, which can't be after today. | today |
 | `--as-of DATE` | Take this date to be today. Nothing later is counted, though a later job can bridge a gap that has begun. | the computer's date |
-| `--max-gap DAYS` | Count up to this many days between two jobs as employed. 2 bridges a weekend. | 0 |
+| `--max-gap DAYS` | Count up to this many days between two jobs as employed. 2 bridges a weekend. With `--reasons`, a closure this long after a departure can make it a layoff. | 0 |
 | `--reasons FILE` | Say why people left, and don't count planned ends or layoffs as losses. See "Why people left". | |
 | `--together CODES` | End each table with the total of these units, as in `WEB,HELP`. See "Totaling a few units". | |
 | `--changes` | List each change in the period and its kind, in place of the report. | |
@@ -128,9 +128,13 @@ kind or a repeated reason is refused. The jobs file then needs a `reason` column
 
 | On | A listed reason | An unlisted one | An empty cell |
 |-|-|-|-|
-| a job that the person departs from | gives the departure its kind | is refused, whatever its date | is `layoff` if the departure is dated on the day that their unit, after any mergers, closes, and otherwise `unknown` |
+| a job that the person departs from | gives the departure its kind | is refused, whatever its date | is `layoff` if their unit closes in time (see below), and otherwise `unknown` |
 | any job that has no end, last or not | is refused, whatever its date | is ignored | is ignored |
 | any other job, even before a bridged gap | is ignored | is ignored | is ignored |
+
+An empty reason is a layoff if the unit that the person departed from, after any earlier mergers, closes on the
+departure's date or up to `--max-gap` days after it, and by today. So with `--max-gap 2`, a job that ends on Friday
+is explained by a closure on Monday. The departure keeps its date. A split or merger in those days makes no layoff.
 
 Resigned, dismissed and unknown are losses. Someone whose departure is planned or a layoff counts as still here
 at the milestones that they were employed on, and is left out of both figures at the others. Started, Left in
@@ -219,9 +223,10 @@ A *spell* is one person's jobs from a hire or rehire to their departure. A *move
 - Each hire, transfer and conversion has a job record that starts on its day, and a hire or a transfer
   leads to the unit that the record names. So the chart alone never makes one.
 - With `--reasons`, a departure has the kind of the listed reason that was found for its last job. If that cell is
-  empty, it's a layoff just when the unit that the person was last placed in closes that day, and otherwise unknown.
-  No job that someone departs from has an unlisted reason, and no job without an end has a listed one.
-  Finding a reason in the list is only tested. Without `--reasons`, every departure is unknown.
+  empty, it's a layoff just when the unit that the person was last placed in closes that day or up to `--max-gap`
+  days later, and otherwise unknown. No job that someone departs from has an unlisted reason, and no job without an
+  end has a listed one. Finding a reason in the list is only tested, and so is leaving a closure after today out of the
+  chart. Without `--reasons`, every departure is unknown.
 
 **Proved of the counting,** whatever changes were found and whichever chart is chosen:
 - On every row, opening headcount plus arrivals minus departures equals closing headcount. Both ends

@@ -105,7 +105,7 @@ pub fn employments(
     }
 
     if reasons is not none and each.departure is some(day) {
-      each.why_left = stated else implied_leaving(org, each.last_place(), day)
+      each.why_left = stated else implied_leaving(org, each.last_place(), day, max_gap)
     }
 
     classified.push(each)
@@ -150,10 +150,11 @@ fn stated_leaving(spell: Spell, reasons: Reasons?) -> Leaving? {
   Leaving { kind: list.listed[id].kind, reason: id }
 }
 
-// Explains a departure that has no reason on record.
-fn implied_leaving(org: Chart, from: PlaceId, day: Day) -> Leaving {
+// Explains a departure that has no reason on record. A closure after today isn't in the chart yet.
+fn implied_leaving(org: Chart, from: PlaceId, day: Day, max_gap: Size) -> Leaving {
   unit = org.units[org.places[from].unit]
-  is_closing = unit.ending is some(ending) and ending.day == day and ending.value is :closed
+  is_closing =
+    unit.ending is some(ending) and 0 <= ending.day - day <= max_gap and ending.value is :closed
   Leaving { kind: if is_closing { :layoff } else { :unknown } }
 }
 
