@@ -803,6 +803,21 @@ test "without --as-of, today comes from the clock" with scenarios {
   })
 }
 
+const warning =
+  "retention: warning: --as-of is in the future, so this assumes that nobody else leaves\n"
+
+test "an --as-of in the future keeps its output, and adds a warning" with scenarios {
+  expected = """
+    Date        Employee  Change  Detail
+    2025-01-06  ada       hire    into ENG/WEB
+    """
+  with_example(() => {
+    write_records("{jobs_header}ada,WEB,staff,2025-01-06,")
+    expect run_command("jobs.csv chart.csv --from 2025-01-01 --as-of 2999-12-31 --changes")
+      == CommandResult { ..prints(expected), stderr: warning }
+  })
+}
+
 test "mistakes in the records are reported with their file and line" with scenarios {
   with_example(() => {
     write_file("jobs.csv", "{jobs_header}ann,HR,staff,2025-01-01,\nbo,WEB,staff,2025-01-01,\n")
