@@ -1,5 +1,6 @@
 // These tests run the real main on a simulated machine.
 import random
+import tasks
 import server/scenarios { CommandResult, run_command, start_command, write_file }
 import ./company { Company, later, simulate_company }
 import ./model
@@ -815,6 +816,41 @@ test "an --as-of in the future keeps its output, and adds a warning" with scenar
     write_records("{jobs_header}ada,WEB,staff,2025-01-06,")
     expect run_command("jobs.csv chart.csv --from 2025-01-01 --as-of 2999-12-31 --changes")
       == CommandResult { ..prints(expected), stderr: warning }
+  })
+}
+
+test "a run warns just if it succeeds with an --as-of after the computer's date" with scenarios {
+  // The last zone can't be read, so UTC stands in for it.
+  (setting, offset) = each(("UTC", 0h), ("EAST-14", 14h), ("WEST12", -12h), ("No/Where", 0h))
+  options = each("", "--changes", "--chart then --reasons reasons.csv --together WEB")
+  with_example(() => {
+    for _ in 0..6 {
+      expect tasks.sleep(4h) == :woke
+      for lead in [-1, 0, 1, 400] {
+        as_of = later(time.date(Clock.now() + offset), lead)
+        command = "TZ={setting} jobs.csv chart.csv --to 2026-12-31 --as-of {as_of} {options}"
+        printed = run_command(command)
+        expect printed.exit_code == 0 and printed.stderr == if lead > 0 { warning } else { "" }
+      }
+    }
+  })
+}
+
+test "a run that fails, or has no --as-of, gives no warning" with scenarios {
+  future = "jobs.csv chart.csv --as-of 2999-12-31"
+  with_example(() => {
+    expect run_command("TZ={each("EAST-14", "WEST12")} jobs.csv chart.csv").stderr == ""
+    lost = run_command("TZ=No/Where jobs.csv chart.csv")
+    expect lost.exit_code == 2 and lost.stderr.ends_with(", so give today's date with --as-of\n")
+    expect run_command("{future} --together X")
+      == refusal(2, ["--together: no unit has had the code X by today"])
+
+    process = start_command(future)
+    process.close_output()
+    expect process.wait_for_exit(1m) == 141 and process.stderr() == ""
+
+    write_file("jobs.csv", "{jobs_header}ann,HR,staff,2025-01-01,")
+    expect run_command(future) == refusal(1, ["jobs.csv:2: HR isn't in the chart on 2025-01-01"])
   })
 }
 
