@@ -88,6 +88,8 @@
 - The units under one parent are listed by name, ignoring case, and then by code.
 - Under the chart of the time, a row has the unit's name on its last day in that place, or the period's
   if that's sooner. "was" gives its name before the period, if that differs, and "until" that last day.
+- UTC stands in for a time zone that can't be read only to decide on the warning about `--as-of`. Without `--as-of`, such
+  a zone stops the run with exit code 2.
 - The codes of `--together` are looked up once the files have been accepted, so a mistake in the records is reported
   ahead of an unknown or merged unit. Only the first wrong code is named.
 - A code with a comma in it can't be given to `--together`. If the option is given twice, the last one counts.

@@ -54,6 +54,12 @@ the chart of the time, and the changes behind them:
 It exits with 1 for mistakes in the records, which it lists by file and line, with 2 for a wrong
 option or an unreadable file, and with 3 if the output couldn't be written.
 
+An `--as-of` in the future is useful for checking a planned reorganization, but it passes recent hires at milestones
+that they haven't reached. So a run that succeeds with one after the computer's date, which is taken in UTC if its time
+zone can't be read, still exits with 0 but prints this on standard error:
+
+    retention: warning: --as-of is in the future, so this assumes that nobody else leaves
+
 ## The two files
 Both are comma-separated UTF-8 with a header, and dates are written as 2026-03-01. Rows and columns
 may be in any order, and other columns are ignored. See example/ for a pair.
@@ -263,6 +269,7 @@ Which column a transfer into or out of this row goes in is only tested.
   lines that are at fault.
 - That ditto marks never make a record vanish. They're put in every combination of cells in a small file, and random
   quoted cells have to be read as written, or else refused on the right line.
+- That the warning about `--as-of` comes just when it should, on both sides of midnight in several time zones.
 - That no move or conversion is missed or made up from a job record, where a reorganization takes people,
   and whether a new job on the day of one is a transfer. That includes a split or closure in a bridged gap
   being one reorganization. The referee checks everyone's place on each day, and the cause of each move.

@@ -60,6 +60,12 @@ fn main() -> u8 {
     }
   }
 
+  if options.as_of is some(date) and is_in_future(date) {
+    io.print_error(
+      "retention: warning: --as-of is in the future, so this assumes that nobody else leaves"
+    )
+  }
+
   0
 }
 
@@ -113,6 +119,12 @@ fn local_today() -> Day {
   }
 
   here.to_local(Clock.now()).date.day_number()
+}
+
+// Giving --as-of is the way around a time zone that can't be read, so that mustn't stop this run.
+fn is_in_future(date: time.Date) -> Bool {
+  today = local_today() catch _ { time.date(Clock.now()).day_number() }
+  date.day_number() > today
 }
 
 fn choose_period(options: Options, as_of: Day) -> Period {

@@ -1012,6 +1012,15 @@ test "a reader that goes away ends the tool with 141" with scenarios {
   })
 }
 
+// Runs a scene after every date that's drawn for a random company, so that no --as-of is warned
+// about.
+fn in_hindsight(scene: fn()) {
+  with_example(() => {
+    expect tasks.sleep(10 * 365 * 24h) == :woke
+    scene()
+  })
+}
+
 fn shuffled(file: Str, order: u32) -> Text {
   var lines = file.lines(), rng = random.new(order)
   rng.shuffle(edit lines[1..])
@@ -1039,7 +1048,7 @@ fn run_on_files(files: Map<Text, Text>, options: Str) -> CommandResult {
 test "a random company's records are accepted, and its changes are classified" (seed: u32)
     with scenarios {
   company = simulate_company(seed)
-  with_example(() => {
+  in_hindsight(() => {
     listed = run_on(company, "--changes --from 2024-01-01 --as-of 2035-01-01")
     expect listed.stderr == ""
     for kind in ["hire", "rehire", "transfer", "conversion", "departure"] {
@@ -1060,7 +1069,7 @@ test "the whole report matches a slow model" (seed: u32, lead: Gap, length: Gap,
   from = later(company.states[0].date, lead)
   to = later(from, length)
   today = later(to, wait)
-  with_example(() => {
+  in_hindsight(() => {
     for which in ["today", "then"] {
       printed = run_on(company, "--from {from} --to {to} --as-of {today} --chart {which}")
       expect printed.stderr == ""
@@ -1083,7 +1092,7 @@ test "the report with reasons matches the slow model too" (
   var rng = random.new(seed), files = files_of(simulated)
   files["jobs.csv"] = with_clutter(simulated.jobs_file_with_reasons(edit rng), edit rng)
   files["reasons.csv"] = with_clutter(company.reasons_file(), edit rng)
-  with_example(() => {
+  in_hindsight(() => {
     var totals = List<List<Text>>()
     for which in ["today", "then"] {
       options =
@@ -1120,7 +1129,7 @@ test "with no reasons on record, the layoffs are just the slow model's" (seed: u
   files["jobs.csv"] = "{files["jobs.csv"]}\n".replace("\n", ",\n").replace("end,", "end,reason")
   files["reasons.csv"] = company.reasons_file()
   options = "--max-gap {simulated.max_gap} --reasons reasons.csv --changes --from 2024-01-01"
-  with_example(() => {
+  in_hindsight(() => {
     // On the day of a departure, a closure that would explain it may be still to come.
     for today in simulated.exits.map(exit => exit.date) {
       printed = run_on_files(files, "{options} --as-of {today}")
@@ -1151,7 +1160,7 @@ test "any units together match the slow model, in any order, and change no other
   var rng = random.new(seed), files = files_of(simulated)
   files["jobs.csv"] = simulated.jobs_file_with_reasons(edit rng)
   files["reasons.csv"] = company.reasons_file()
-  with_example(() => {
+  in_hindsight(() => {
     for which in ["today", "then"] {
       dates = "--from {from} --to {to} --as-of {today}"
       options = "--max-gap {simulated.max_gap} {dates} --chart {which} --reasons reasons.csv"
@@ -1194,7 +1203,7 @@ test "a unit with one row has the same figures when it's listed alone" (
   var rng = random.new(seed), files = files_of(simulated)
   files["jobs.csv"] = simulated.jobs_file_with_reasons(edit rng)
   files["reasons.csv"] = company.reasons_file()
-  with_example(() => {
+  in_hindsight(() => {
     for which in ["today", "then"] {
       options = "--max-gap {simulated.max_gap} {dates} --chart {which} --reasons reasons.csv"
       plain = model.printed_tables(run_on_files(files, options).stdout)
@@ -1217,7 +1226,7 @@ test "a unit with one row has the same figures when it's listed alone" (
 
 test "the order of the rows in the files changes nothing in the report" (seed: u32) with scenarios {
   company = simulate_company(seed)
-  with_example(() => {
+  in_hindsight(() => {
     for which in ["today", "then"] {
       options = "--from 2024-01-01 --as-of 2026-01-01 --chart {which}"
       expect run_on(company, options, order: 1) == run_on(company, options, order: 2)
@@ -1230,7 +1239,7 @@ test "other columns, their order and blank lines change nothing" (seed: u32) wit
   var rng = random.new(seed), files = files_of(company)
   for _, edit text in files { text = with_clutter(text, edit rng) }
   options = "--max-gap {company.max_gap} --changes --from 2024-01-01 --as-of 2035-01-01"
-  with_example(() => {
+  in_hindsight(() => {
     tidy = run_on_files(files_of(company), options)
     expect tidy.exit_code == 0
     expect run_on_files(files, options) == tidy
@@ -1251,7 +1260,7 @@ test "a slip in a random company's records is refused just if it's a contradicti
   company = simulate_company(seed)
   var rng = random.new(seed)
   today = company.states[15 + rng.below(15)].date
-  with_example(() => {
+  in_hindsight(() => {
     for file in ["jobs.csv", "chart.csv"] {
       for slip in Slip.all {
         var files = files_of(company)
@@ -1286,7 +1295,7 @@ test "every job that has a listed reason and no end is named, and no other" (see
   files["jobs.csv"] = rows.join("\n")
   files["reasons.csv"] = company.reasons_file()
   options = "--max-gap {simulated.max_gap} --as-of 2025-01-01 --reasons reasons.csv"
-  with_example(() => {
+  in_hindsight(() => {
     printed = run_on_files(files, options)
     if wrong.is_empty() {
       expect printed.exit_code == 0
@@ -1299,7 +1308,7 @@ test "every job that has a listed reason and no end is named, and no other" (see
 test "every malformed row is named, even one that's still to come" (seed: u32) with scenarios {
   company = simulate_company(seed)
   var rng = random.new(seed)
-  with_example(() => {
+  in_hindsight(() => {
     for file in ["jobs.csv", "chart.csv"] {
       var files = files_of(company)
       (spoiled, lines) = with_malformed_rows(files[file], edit rng)
