@@ -1,10 +1,7 @@
 # Notes
 
 ## Open questions
-- Should the Together row count someone who is in it on two days running as having stayed, even if `--changes` takes
-  them outside it in between? Say that WEB moves from ENG to OPS on the day that someone transfers from WEB to HELP.
-  Under `--chart then`, ENG has a Reorg out and HELP a Transfer in. The ticket doesn't say what `--together ENG,HELP`
-  has. It counts one Transfer within, as rules 2 and 8 would for a unit (rule 15).
+None.
 
 ## Rules that must always hold
 1. On every row, opening headcount plus arrivals minus departures equals closing headcount.
@@ -92,4 +89,7 @@
   a zone stops the run with exit code 2.
 - The codes of `--together` are looked up once the files have been accepted, so a mistake in the records is reported
   ahead of an unknown or merged unit. Only the first wrong code is named.
+- Someone who is in the Together row on two days running has stayed, even if `--changes` takes them outside it in
+  between. If WEB moves from ENG to OPS on the day that they transfer from WEB to HELP, `--together ENG,HELP` counts one
+  Transfer within, though under `--chart then` ENG has a Reorg out and HELP a Transfer in.
 - A code with a comma in it can't be given to `--together`. If the option is given twice, the last one counts.
