@@ -1292,16 +1292,15 @@ test "every job that has a listed reason and no end is named, and no other" (see
     wrong.push(at + 1)
   }
 
+  // This one is still to come, and makes sure that there's something to refuse.
+  rows.push("gus,U0,staff,2030-01-01,,Manager")
+  wrong.push(rows.size)
+
   files["jobs.csv"] = rows.join("\n")
   files["reasons.csv"] = company.reasons_file()
   options = "--max-gap {simulated.max_gap} --as-of 2025-01-01 --reasons reasons.csv"
   in_hindsight(() => {
-    printed = run_on_files(files, options)
-    if wrong.is_empty() {
-      expect printed.exit_code == 0
-    } else {
-      expect refused_lines(printed, "jobs.csv") == wrong
-    }
+    expect refused_lines(run_on_files(files, options), "jobs.csv") == wrong
   })
 }
 
