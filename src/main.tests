@@ -5,7 +5,7 @@ import server/scenarios { CommandResult, run_command, start_command, write_file 
 import ./company { Company, later, simulate_company }
 import ./model
 import ./referee { Referee }
-import ./samples { chart_header, jobs_header, jobs_header_with_reason, reasons_file }
+import ./samples { chart_header, jobs_header, jobs_header_with_reason, sample_reasons }
 import ./slips { Slip, with_clutter, with_malformed_rows, with_slip }
 
 const example_jobs: [u8] = embed "../example/jobs.csv"
@@ -16,16 +16,30 @@ const report_then: [u8] = embed "../example/then.txt"
 const report_why: [u8] = embed "../example/why.txt"
 const report_together: [u8] = embed "../example/together.txt"
 
-const example = "jobs.csv chart.csv --as-of 2026-12-31"
+// All the files that a run can read.
+data Files { chart: Text, jobs: Text, reasons: Text? = none }
 
-fn with_example(scene: fn()) {
-  files = [
-    ("jobs.csv", example_jobs),
-    ("chart.csv", example_chart),
-    ("reasons.csv", example_reasons),
-  ]
+// Plays a scene on a new machine that has just these files.
+fn Files.on_machine(self, scene: fn()) {
+  var files: List<(Str, [u8])> = [("chart.csv", @chart.bytes), ("jobs.csv", @jobs.bytes)]
+  if @reasons is some(list) { files.push(("reasons.csv", list.bytes)) }
   scenarios.run(main, autostart: false, files: files, scene)
 }
+
+// Runs the command once on these files, with --reasons if there's a list of them.
+fn Files.run(self, options: Str = "", today: Str = "2026-12-31") -> CommandResult {
+  list = if @reasons is none { "" } else { "--reasons reasons.csv" }
+  var printed: CommandResult? = none
+  @on_machine(() => {
+    printed = run_command("jobs.csv chart.csv --as-of {today} {list} {options}")
+  })
+
+  printed else panic("the scene has been played")
+}
+
+// The files in example/, which README.md shows.
+const example = Files { chart: example_chart.utf8_lossy(), jobs: example_jobs.utf8_lossy() }
+const example_with_reasons = Files { ..example, reasons: example_reasons.utf8_lossy() }
 
 fn prints(lines: Str) -> CommandResult { CommandResult { stdout: "{lines}\n" } }
 
@@ -34,25 +48,17 @@ fn refusal(exit_code: u8, messages: [Str]) -> CommandResult {
 }
 
 test "the example under each chart" with scenarios {
-  with_example(() => {
-    expect run_command(example) == CommandResult { stdout: report_today.utf8_lossy() }
-    expect run_command("{example} --chart then")
-      == CommandResult { stdout: report_then.utf8_lossy() }
-  })
+  expect example.run() == CommandResult { stdout: report_today.utf8_lossy() }
+  expect example.run("--chart then") == CommandResult { stdout: report_then.utf8_lossy() }
 }
 
 test "the example with its reasons" with scenarios {
-  with_example(() => {
-    expect run_command("{example} --reasons reasons.csv")
-      == CommandResult { stdout: report_why.utf8_lossy() }
-  })
+  expect example_with_reasons.run() == CommandResult { stdout: report_why.utf8_lossy() }
 }
 
 test "the example with two units together" with scenarios {
-  with_example(() => {
-    expect run_command("{example} --together WEB,HELP")
-      == CommandResult { stdout: report_together.utf8_lossy() }
-  })
+  expect example.run("--together WEB,HELP")
+    == CommandResult { stdout: report_together.utf8_lossy() }
 }
 
 test "every change in the period is listed with its kind" with scenarios {
@@ -72,9 +78,7 @@ test "every change in the period is listed with its kind" with scenarios {
     2026-01-01  ivo       reorganization  from OPS/FIELD to OPS/HELP
     2026-02-28  ivo       departure       from OPS/HELP
     """
-  with_example(() => {
-    expect run_command("{example} --changes --from 2025-07-01 --to 2026-02-28") == prints(expected)
-  })
+  expect example.run("--changes --from 2025-07-01 --to 2026-02-28") == prints(expected)
 }
 
 test "--max-gap keeps a weekend between two jobs from being a departure" with scenarios {
@@ -83,12 +87,16 @@ test "--max-gap keeps a weekend between two jobs from being a departure" with sc
     Date        Employee  Change    Detail
     2025-02-03  ann       transfer  from ENG to OPS
     """
-  with_example(() => {
-    write_file("jobs.csv", "{jobs_header}{rows}")
-    expect run_command("{example} --changes --from 2025-01-01 --to 2025-03-01 --max-gap 2")
-      == prints(expected)
-  })
+  files = Files { chart: example.chart, jobs: jobs_header + rows }
+  expect files.run("--changes --from 2025-01-01 --to 2025-03-01 --max-gap 2") == prints(expected)
 }
+
+const one_team = """
+  date,change,unit,name,parent,into
+  2024-01-01,open,ENG,Engineering,,
+  2024-01-01,open,OPS,Operations,,
+  2024-01-01,open,PROD,Product,ENG,
+  """
 
 // The first of March is a Saturday.
 const product_splits = """
@@ -97,17 +105,7 @@ const product_splits = """
   2025-03-01,split,PROD,,,WEB;APP
   """
 
-// Bridges weekends, in a chart that starts with ENG (PROD) and OPS and then has these edits.
-fn run_over_weekend(chart_rows: Str, job_rows: Str, options: Str) -> CommandResult {
-  start = """
-    2024-01-01,open,ENG,Engineering,,
-    2024-01-01,open,OPS,Operations,,
-    2024-01-01,open,PROD,Product,ENG,
-    """
-  write_file("chart.csv", "{chart_header}{start}\n{chart_rows}")
-  write_file("jobs.csv", "{jobs_header}{job_rows}")
-  run_command("jobs.csv chart.csv --from 2025-02-01 --max-gap 2 {options}")
-}
+const over_weekends = "--from 2025-02-01 --max-gap 2"
 
 test "a split in a bridged gap is a reorganization, and a conversion waits for its job"
     with scenarios {
@@ -126,10 +124,8 @@ test "a split in a bridged gap is a reorganization, and a conversion waits for i
     2025-03-01  e2        reorganization  from ENG/PROD to ENG/APP
     2025-03-03  e2        conversion      from intern to staff
     """
-  with_example(() => {
-    expect run_over_weekend(product_splits, rows, "--as-of 2025-12-31 --changes")
-      == prints(expected)
-  })
+  files = Files { chart: "{one_team}\n{product_splits}", jobs: jobs_header + rows }
+  expect files.run("{over_weekends} --changes", today: "2025-12-31") == prints(expected)
 }
 
 test "a spin-off takes just those who are between jobs, and whose next job is there"
@@ -151,9 +147,8 @@ test "a spin-off takes just those who are between jobs, and whose next job is th
     2025-03-03  e2        transfer        from ENG/PROD to OPS
     2025-03-03  e3        transfer        from ENG/PROD to ENG/WEB
     """
-  with_example(() => {
-    expect run_over_weekend(spin_off, rows, "--as-of 2025-12-31 --changes") == prints(expected)
-  })
+  files = Files { chart: "{one_team}\n{spin_off}", jobs: jobs_header + rows }
+  expect files.run("{over_weekends} --changes", today: "2025-12-31") == prints(expected)
 }
 
 test "a closure in a bridged gap is a reorganization, wherever the next job is" with scenarios {
@@ -163,10 +158,8 @@ test "a closure in a bridged gap is a reorganization, wherever the next job is" 
     2025-03-02            reorganization  PROD closed
     2025-03-02  e1        reorganization  from ENG/PROD to OPS
     """
-  with_example(() => {
-    expect run_over_weekend("2025-03-02,close,PROD,,,", rows, "--as-of 2025-12-31 --changes")
-      == prints(expected)
-  })
+  files = Files { chart: "{one_team}\n2025-03-02,close,PROD,,,", jobs: jobs_header + rows }
+  expect files.run("{over_weekends} --changes", today: "2025-12-31") == prints(expected)
 }
 
 test "a split in a bridged gap counts before the next job has started" with scenarios {
@@ -191,9 +184,8 @@ test "a split in a bridged gap counts before the next job has started" with scen
 
     Starters count for the unit that hired them, and only at milestones they've had time to reach.
     """
-  with_example(() => {
-    expect run_over_weekend(product_splits, rows, "--as-of 2025-03-01") == prints(expected)
-  })
+  files = Files { chart: "{one_team}\n{product_splits}", jobs: jobs_header + rows }
+  expect files.run(over_weekends, today: "2025-03-01") == prints(expected)
 }
 
 test "the earlier job is refused if a split or a closure can't lead to the next" with scenarios {
@@ -201,10 +193,9 @@ test "the earlier job is refused if a split or a closure can't lead to the next"
   (chart_rows, next, fate) =
     each((product_splits, "OPS", "split into WEB, APP"), (opens_too_late, "WEB", "closed"))
   rows = "e1,PROD,staff,2025-01-06,2025-02-28\ne1,{next},staff,2025-03-03,"
-  with_example(() => {
-    expect run_over_weekend(chart_rows, rows, "--as-of 2025-12-31")
-      == refusal(1, ["jobs.csv:2: PROD {fate} on 2025-03-01, so e1 needs a new job from that day"])
-  })
+  files = Files { chart: "{one_team}\n{chart_rows}", jobs: jobs_header + rows }
+  expect files.run(over_weekends, today: "2025-12-31")
+    == refusal(1, ["jobs.csv:2: PROD {fate} on 2025-03-01, so e1 needs a new job from that day"])
 }
 
 test "a transfer inside a unit that moves is never a transfer out of it or into it" with scenarios {
@@ -257,42 +248,29 @@ test "a transfer inside a unit that moves is never a transfer out of it or into 
 
     Starters count for the unit that hired them, and only at milestones they've had time to reach.
     """
-  command = "jobs.csv chart.csv --from 2025-02-01 --as-of 2025-12-31"
-  with_example(() => {
-    write_file("chart.csv", "{chart_header}{chart_rows}")
-    write_file("jobs.csv", "{jobs_header}e1,WEB,staff,2024-01-08,\ne1,APP,staff,2025-03-01,")
-    expect run_command(command) == prints(under_chart_today)
-    expect run_command("{command} --changes").stdout.lines().filter(line => line.contains("e1"))
-      == ["2025-03-01  e1        transfer        from ENG/WEB to TECH/ENG/APP"]
-    expect run_command("{command} --chart then") == prints(under_chart_then)
-    expect together_cells(run_command("{command} --chart then --together TECH"))[0]
-      == "0 0 0 0 1 0 0 0 1 1 0"
-    expect together_cells(run_command("{command} --chart then --together TECH,APP"))[0]
-      == "0 0 0 0 1 0 0 0 1 1 0"
-    expect together_cells(run_command("{command} --chart then --together ENG"))[0]
-      == "1 0 0 0 0 0 0 0 1 1 0"
-  })
+  rows = "e1,WEB,staff,2024-01-08,\ne1,APP,staff,2025-03-01,"
+  files = Files { chart: chart_header + chart_rows, jobs: jobs_header + rows }
+  (period, today) = ("--from 2025-02-01", "2025-12-31")
+  expect files.run(period, today) == prints(under_chart_today)
+  expect files.run("{period} --changes", today).stdout.lines().filter(line => line.contains("e1"))
+    == ["2025-03-01  e1        transfer        from ENG/WEB to TECH/ENG/APP"]
+  expect files.run("{period} --chart then", today) == prints(under_chart_then)
+  expect together_cells(files.run("{period} --chart then --together TECH", today))[0]
+    == "0 0 0 0 1 0 0 0 1 1 0"
+  expect together_cells(files.run("{period} --chart then --together TECH,APP", today))[0]
+    == "0 0 0 0 1 0 0 0 1 1 0"
+  expect together_cells(files.run("{period} --chart then --together ENG", today))[0]
+    == "1 0 0 0 0 0 0 0 1 1 0"
 }
 
-// Gives --reasons, with a chart that starts with ENG (WEB) and OPS (HELP and FIELD).
-fn run_with_reasons(
-  job_rows: Str,
-  options: Str = "",
-  chart_rows: Str = "",
-  list: Str = reasons_file,
-) -> CommandResult {
-  start = """
-    2020-01-01,open,ENG,Engineering,,
-    2020-01-01,open,WEB,Web,ENG,
-    2020-01-01,open,OPS,Operations,,
-    2020-01-01,open,HELP,Help Desk,OPS,
-    2020-01-01,open,FIELD,Field Service,OPS,
-    """
-  write_file("chart.csv", "{chart_header}{start}\n{chart_rows}")
-  write_file("jobs.csv", "{jobs_header_with_reason}{job_rows}")
-  write_file("reasons.csv", list)
-  run_command("{example} --reasons reasons.csv {options}")
-}
+const three_teams = """
+  date,change,unit,name,parent,into
+  2020-01-01,open,ENG,Engineering,,
+  2020-01-01,open,WEB,Web,ENG,
+  2020-01-01,open,OPS,Operations,,
+  2020-01-01,open,HELP,Help Desk,OPS,
+  2020-01-01,open,FIELD,Field Service,OPS,
+  """
 
 test "two more tables say why people left" with scenarios {
   rows = """
@@ -353,7 +331,13 @@ test "two more tables say why people left" with scenarios {
         Field Service [FIELD]     2         0          0        1        0       1  -
         Help Desk [HELP]          3         2          1        0        0       0  Better pay (2)
     """
-  with_example(() => { expect run_with_reasons(rows) == prints(expected) })
+  files = Files {
+    chart: three_teams,
+    jobs: jobs_header_with_reason + rows,
+    reasons: sample_reasons,
+  }
+
+  expect files.run() == prints(expected)
 }
 
 test "a milestone that only planned ends and layoffs would fill is empty" with scenarios {
@@ -411,7 +395,13 @@ test "a milestone that only planned ends and layoffs would fill is empty" with s
         Field Service [FIELD]     2         1          0        0        0       1  Manager (1)
         Help Desk [HELP]          1         0          0        0        1       0  -
     """
-  with_example(() => { expect run_with_reasons(rows) == prints(expected) })
+  files = Files {
+    chart: three_teams,
+    jobs: jobs_header_with_reason + rows,
+    reasons: sample_reasons,
+  }
+
+  expect files.run() == prints(expected)
 }
 
 test "a departure is explained where it happened, and an early one where they were hired"
@@ -473,22 +463,26 @@ test "a departure is explained where it happened, and an early one where they we
         Field Service [FIELD] (until 2025-06-30)     2         1          1        0        0       0  Better pay (1)
         Help Desk [HELP]                             2         2          0        0        0       0  Manager (1)
     """
-  with_example(() => {
-    expect run_with_reasons(
-      rows,
-      "--from 2025-01-01 --to 2025-12-31 --chart then",
-      "2025-07-01,move,FIELD,,ENG,",
-    ) == prints(expected)
-  })
+  files = Files {
+    chart: "{three_teams}\n2025-07-01,move,FIELD,,ENG,",
+    jobs: jobs_header_with_reason + rows,
+    reasons: sample_reasons,
+  }
+
+  expect files.run("--from 2025-01-01 --to 2025-12-31 --chart then") == prints(expected)
 }
 
 test "a tie for top reason goes to the one listed first, whoever left first" with scenarios {
   rows = "ada,WEB,staff,2025-01-06,2025-02-28,conduct\nben,WEB,staff,2025-01-06,2025-03-31,pay"
   (listed, top) =
     each(("Pay,resigned\nConduct,dismissed", "Pay"), ("Conduct,dismissed\nPay,resigned", "Conduct"))
-  with_example(() => {
-    expect run_with_reasons(rows, list: "reason,kind\n{listed}").stdout.ends_with("  {top} (1)\n")
-  })
+  files = Files {
+    chart: three_teams,
+    jobs: jobs_header_with_reason + rows,
+    reasons: "reason,kind\n{listed}",
+  }
+
+  expect files.run().stdout.ends_with("  {top} (1)\n")
 }
 
 test "if nobody has left, only the whole organization is explained" with scenarios {
@@ -503,10 +497,9 @@ test "if nobody has left, only the whole organization is explained" with scenari
     Unit                Left  Resigned  Dismissed  Unknown  Planned  Layoff  Top reason
     Whole organization     0         0          0        0        0       0  -
     """
-  with_example(() => {
-    printed = run_with_reasons("ada,WEB,staff,2025-01-06,,", list: "reason,kind")
-    expect printed.stdout.ends_with("\n\n{expected}\n")
-  })
+  rows = "ada,WEB,staff,2025-01-06,,"
+  files = Files { chart: three_teams, jobs: jobs_header_with_reason + rows, reasons: "reason,kind" }
+  expect files.run().stdout.ends_with("\n\n{expected}\n")
 }
 
 test "a departure is listed with its kind and reason, and a closure explains an empty one"
@@ -530,9 +523,13 @@ test "a departure is listed with its kind and reason, and a closure explains an 
     2025-10-01  cleo      departure       from OPS/HELP (resigned: Better pay)
     2025-10-01  eli       departure       from ENG/WEB (unknown)
     """
-  with_example(() => {
-    expect run_with_reasons(rows, "--changes", chart_rows) == prints(expected)
-  })
+  files = Files {
+    chart: "{three_teams}\n{chart_rows}",
+    jobs: jobs_header_with_reason + rows,
+    reasons: sample_reasons,
+  }
+
+  expect files.run("--changes") == prints(expected)
 }
 
 test "only the reason on a job that someone departs from counts" with scenarios {
@@ -556,9 +553,13 @@ test "only the reason on a job that someone departs from counts" with scenarios 
     2025-11-29  cleo      departure   from OPS/HELP (resigned: Manager)
     2026-01-31  ada       departure   from ENG/WEB (unknown)
     """
-  with_example(() => {
-    expect run_with_reasons(rows, "--changes --max-gap 2") == prints(expected)
-  })
+  files = Files {
+    chart: three_teams,
+    jobs: jobs_header_with_reason + rows,
+    reasons: sample_reasons,
+  }
+
+  expect files.run("--changes --max-gap 2") == prints(expected)
 }
 
 test "mistakes in the reasons are reported with their file and line" with scenarios {
@@ -566,22 +567,41 @@ test "mistakes in the reasons are reported with their file and line" with scenar
     ada,WEB,staff,2025-01-06,2025-05-30,Manager
     ben,WEB,staff,2021-01-04,2022-05-31,Retired
     """
-  with_example(() => {
-    expect run_with_reasons(rows)
-      == refusal(1, ["jobs.csv:3: the reason 'Retired' isn't in the list of reasons"])
-    expect run_with_reasons("ada,WEB,staff,2025-01-06,,Better pay")
-      == refusal(1, ["jobs.csv:2: the job has the leaving reason 'Better pay', but no end"])
-    expect run_with_reasons("ada,WEB,staff,2025-01-06,,", list: "{reasons_file}\nMANAGER,dismissed")
-      == refusal(1, ["reasons.csv:7: the reason 'MANAGER' is already on line 2"])
-    expect run_command("{example} --reasons x") == refusal(2, ["x: no such file or folder"])
-  })
+  files = Files {
+    chart: three_teams,
+    jobs: jobs_header_with_reason + rows,
+    reasons: sample_reasons,
+  }
+
+  expect files.run()
+    == refusal(1, ["jobs.csv:3: the reason 'Retired' isn't in the list of reasons"])
+
+  no_end = Files { ..files, jobs: "{jobs_header_with_reason}ada,WEB,staff,2025-01-06,,Better pay" }
+  expect no_end.run()
+    == refusal(1, ["jobs.csv:2: the job has the leaving reason 'Better pay', but no end"])
+
+  repeated = Files {
+    chart: three_teams,
+    jobs: "{jobs_header_with_reason}ada,WEB,staff,2025-01-06,,",
+    reasons: "{sample_reasons}\nMANAGER,dismissed",
+  }
+
+  expect repeated.run() == refusal(1, ["reasons.csv:7: the reason 'MANAGER' is already on line 2"])
+
+  no_list = Files { ..repeated, reasons: none }
+  expect no_list.run("--reasons x") == refusal(2, ["x: no such file or folder"])
 }
 
 test "a listed reason is refused on a job with no end, even if another follows" with scenarios {
-  with_example(() => {
-    expect run_with_reasons("ada,WEB,staff,2025-01-06,,Better pay\nada,WEB,staff,2026-06-01,,")
-      == refusal(1, ["jobs.csv:2: the job has the leaving reason 'Better pay', but no end"])
-  })
+  rows = "ada,WEB,staff,2025-01-06,,Better pay\nada,WEB,staff,2026-06-01,,"
+  files = Files {
+    chart: three_teams,
+    jobs: jobs_header_with_reason + rows,
+    reasons: sample_reasons,
+  }
+
+  expect files.run()
+    == refusal(1, ["jobs.csv:2: the job has the leaving reason 'Better pay', but no end"])
 }
 
 // A company for --together, in which LAB closes, QA moves and DESK merges.
@@ -627,12 +647,8 @@ const trial_reasons = """
   Term ended,planned
   """
 
-fn run_trial(options: Str, chart_rows: Str = "") -> CommandResult {
-  write_file("chart.csv", "{trial_chart}\n{chart_rows}")
-  write_file("jobs.csv", trial_jobs)
-  write_file("reasons.csv", trial_reasons)
-  run_command("{example} {options}")
-}
+const trial = Files { chart: trial_chart, jobs: trial_jobs }
+const trial_with_reasons = Files { ..trial, reasons: trial_reasons }
 
 // Returns the cells of each table's Together row, with single spaces between them.
 fn together_cells(printed: CommandResult) -> List<Text> {
@@ -694,80 +710,67 @@ test "every table ends with the listed units together" with scenarios {
         Quality [QA]         1         0          0        1        0       0  -
     Together [HELP, WEB]     5         4          0        0        1       0  Hours (2)
     """
-  with_example(() => {
-    expect run_trial("--reasons reasons.csv --together 'HELP, WEB'") == prints(expected)
-  })
+  expect trial_with_reasons.run("--together 'HELP, WEB'") == prints(expected)
 }
 
 test "without reasons, two tables have the row" with scenarios {
-  with_example(() => {
-    expect together_cells(run_trial("--together WEB,HELP"))
-      == ["1 8 0 1 0 5 1 0 4 0 1", "8 5 7/8 88% 4/7 57% 3/7 43% 2/7 29%"]
-  })
+  expect together_cells(trial.run("--together WEB,HELP"))
+    == ["1 8 0 1 0 5 1 0 4 0 1", "8 5 7/8 88% 4/7 57% 3/7 43% 2/7 29%"]
 }
 
 test "under the chart of the time, the row has what was below its units then" with scenarios {
-  with_example(() => {
-    expect together_cells(run_trial("--chart then --together ENG,HELP"))
-      == ["2 9 0 1 1 5 0 2 6 1 1", "9 6 8/9 89% 5/8 63% 4/8 50% 2/8 25%"]
-    expect together_cells(run_trial("--chart then --together WEB,DESK"))
-      == ["1 4 0 0 0 2 1 1 1 0 1", "4 2 4/4 100% 3/4 75% 3/4 75% 2/4 50%"]
-  })
+  expect together_cells(trial.run("--chart then --together ENG,HELP"))
+    == ["2 9 0 1 1 5 0 2 6 1 1", "9 6 8/9 89% 5/8 63% 4/8 50% 2/8 25%"]
+  expect together_cells(trial.run("--chart then --together WEB,DESK"))
+    == ["1 4 0 0 0 2 1 1 1 0 1", "4 2 4/4 100% 3/4 75% 3/4 75% 2/4 50%"]
 }
 
 test "the row is printed even if it's all zeros" with scenarios {
-  with_example(() => {
-    expect together_cells(run_trial("--reasons reasons.csv --together LAB"))
-      == ["0 0 0 0 0 0 0 0 0 0 0", "0 0 - - - -", "0 0 0 0 0 0", "0 0 0 0 0 0 -"]
-  })
+  expect together_cells(trial_with_reasons.run("--together LAB"))
+    == ["0 0 0 0 0 0 0 0 0 0 0", "0 0 - - - -", "0 0 0 0 0 0", "0 0 0 0 0 0 -"]
 }
 
 test "a move between two listed units, or two places of one, stays inside the row" with scenarios {
-  with_example(() => {
-    expect together_cells(run_trial("--together WEB,APP"))[0] == "1 4 0 0 0 2 0 0 3 1 1"
-    expect together_cells(run_trial("--chart then --together DESK,HELP"))[0]
-      == "0 5 0 1 0 3 0 0 3 0 0"
-    expect together_cells(run_trial("--chart then --together QA"))[0] == "1 1 0 0 0 1 1 0 0 0 0"
-  })
+  expect together_cells(trial.run("--together WEB,APP"))[0] == "1 4 0 0 0 2 0 0 3 1 1"
+  expect together_cells(trial.run("--chart then --together DESK,HELP"))[0]
+    == "0 5 0 1 0 3 0 0 3 0 0"
+  expect together_cells(trial.run("--chart then --together QA"))[0] == "1 1 0 0 0 1 1 0 0 0 0"
 }
 
 test "a transfer between two listed units stays inside the row, even as the old team moves out"
     with scenarios {
-  with_example(() => {
-    printed = run_with_reasons(
-      "ann,WEB,staff,2024-01-01,,\nann,HELP,staff,2025-06-01,,",
-      "--chart then --together ENG,HELP",
-      "2025-06-01,move,WEB,,OPS,",
-    )
-    expect together_cells(printed)[0] == "1 0 0 0 0 0 0 0 1 1 0"
-  })
+  rows = "ann,WEB,staff,2024-01-01,,\nann,HELP,staff,2025-06-01,,"
+  files = Files {
+    chart: "{three_teams}\n2025-06-01,move,WEB,,OPS,",
+    jobs: jobs_header_with_reason + rows,
+    reasons: sample_reasons,
+  }
+
+  expect together_cells(files.run("--chart then --together ENG,HELP"))[0] == "1 0 0 0 0 0 0 0 1 1 0"
 }
 
 test "a listed unit that's inside another counts once" with scenarios {
-  options = "--chart {each("today", "then")} --reasons reasons.csv --together"
-  with_example(() => {
-    expect together_cells(run_trial("{options} WEB,ENG"))
-      == together_cells(run_trial("{options} ENG"))
-  })
+  options = "--chart {each("today", "then")} --together"
+  expect together_cells(trial_with_reasons.run("{options} WEB,ENG"))
+    == together_cells(trial_with_reasons.run("{options} ENG"))
 }
 
 test "a unit can be listed once it has opened, even if that's after the period" with scenarios {
   options = "--chart {each("today", "then")} --to 2025-12-31 --together NEW"
-  with_example(() => {
-    expect together_cells(run_trial(options, "2026-12-31,open,NEW,New,,"))
-      == ["0 0 0 0 0 0 0 0 0 0 0", "0 0 - - - -"]
-    expect run_trial(options, "2027-01-01,open,NEW,New,,")
-      == refusal(2, ["--together: no unit has had the code NEW by today"])
-  })
+  opens_today = Files { ..trial, chart: "{trial_chart}\n2026-12-31,open,NEW,New,," }
+  expect together_cells(opens_today.run(options)) == ["0 0 0 0 0 0 0 0 0 0 0", "0 0 - - - -"]
+  opens_tomorrow = Files { ..trial, chart: "{trial_chart}\n2027-01-01,open,NEW,New,," }
+  expect opens_tomorrow.run(options)
+    == refusal(2, ["--together: no unit has had the code NEW by today"])
 }
 
 test "today's chart accepts a split unit until its successors have all merged" with scenarios {
-  opening = "2020-01-01,open,OLD,Old,,"
-  with_example(() => {
-    expect run_trial("--together OLD", "{opening}\n2021-01-01,split,OLD,,,WEB;HELP").exit_code == 0
-    expect run_trial("--together OLD", "{opening}\n2021-01-01,split,OLD,,,DESK;HELP")
-      == refusal(2, ["--together: OLD is counted as part of HELP, except under --chart then"])
-  })
+  split_into = "{trial_chart}\n2020-01-01,open,OLD,Old,,\n2021-01-01,split,OLD,,,"
+  still_apart = Files { ..trial, chart: "{split_into}WEB;HELP" }
+  expect still_apart.run("--together OLD").exit_code == 0
+  merged = Files { ..trial, chart: "{split_into}DESK;HELP" }
+  expect merged.run("--together OLD")
+    == refusal(2, ["--together: OLD is counted as part of HELP, except under --chart then"])
 }
 
 test "a wrong --together stops it from starting" with scenarios {
@@ -781,23 +784,22 @@ test "a wrong --together stops it from starting" with scenarios {
     ("WEB,DESK", "--together: DESK is counted as part of HELP, except under --chart then"),
     ("WEB,HELP --changes", "--together can't be used with --changes"),
   )
-  with_example(() => {
-    expect run_trial("--together {options}") == refusal(2, [message])
-  })
+  expect trial.run("--together {options}") == refusal(2, [message])
 }
 
 test "units that share a name keep their own rows, in order of their codes" with scenarios {
-  with_example(() => {
-    write_file("chart.csv", "{chart_header}2020-01-01,open,B,Sales,,\n2020-01-01,open,A,Sales,,")
-    write_file("jobs.csv", "{jobs_header}ann,B,staff,2020-01-01,\nbo,A,staff,2020-01-01,")
-    printed = run_command("{example} --chart {each("today", "then")}").stdout
-    rows = printed.lines().filter(line => line.contains("Sales"))
-    expect rows.map(line => line.words().list()[..3].join(" ")) == ["Sales [A] 1", "Sales [B] 1"]
-  })
+  files = Files {
+    chart: "{chart_header}2020-01-01,open,B,Sales,,\n2020-01-01,open,A,Sales,,",
+    jobs: "{jobs_header}ann,B,staff,2020-01-01,\nbo,A,staff,2020-01-01,",
+  }
+
+  printed = files.run("--chart {each("today", "then")}").stdout
+  rows = printed.lines().filter(line => line.contains("Sales"))
+  expect rows.map(line => line.words().list()[..3].join(" ")) == ["Sales [A] 1", "Sales [B] 1"]
 }
 
 test "without --as-of, today comes from the clock" with scenarios {
-  with_example(() => {
+  example.on_machine(() => {
     today = time.date(Clock.now())
     expect run_command("jobs.csv chart.csv --to 9999-01-01")
       == refusal(2, ["--to is after today, {today}"])
@@ -812,18 +814,16 @@ test "an --as-of in the future keeps its output, and adds a warning" with scenar
     Date        Employee  Change  Detail
     2025-01-06  ada       hire    into ENG/WEB
     """
-  with_example(() => {
-    write_records("{jobs_header}ada,WEB,staff,2025-01-06,")
-    expect run_command("jobs.csv chart.csv --from 2025-01-01 --as-of 2999-12-31 --changes")
-      == CommandResult { ..prints(expected), stderr: warning }
-  })
+  files = Files { chart: two_divisions, jobs: "{jobs_header}ada,WEB,staff,2025-01-06," }
+  expect files.run("--from 2025-01-01 --changes", today: "2999-12-31")
+    == CommandResult { ..prints(expected), stderr: warning }
 }
 
 test "a run warns just if it succeeds with an --as-of after the computer's date" with scenarios {
   // The last zone can't be read, so UTC stands in for it.
   (setting, offset) = each(("UTC", 0h), ("EAST-14", 14h), ("WEST12", -12h), ("No/Where", 0h))
   options = each("", "--changes", "--chart then --reasons reasons.csv --together WEB")
-  with_example(() => {
+  example_with_reasons.on_machine(() => {
     for _ in 0..6 {
       expect tasks.sleep(4h) == :woke
       for lead in [-1, 0, 1, 400] {
@@ -838,7 +838,7 @@ test "a run warns just if it succeeds with an --as-of after the computer's date"
 
 test "a run that fails, or has no --as-of, gives no warning" with scenarios {
   future = "jobs.csv chart.csv --as-of 2999-12-31"
-  with_example(() => {
+  example.on_machine(() => {
     expect run_command("TZ={each("EAST-14", "WEST12")} jobs.csv chart.csv").stderr == ""
     lost = run_command("TZ=No/Where jobs.csv chart.csv")
     expect lost.exit_code == 2 and lost.stderr.ends_with(", so give today's date with --as-of\n")
@@ -848,22 +848,22 @@ test "a run that fails, or has no --as-of, gives no warning" with scenarios {
     process = start_command(future)
     process.close_output()
     expect process.wait_for_exit(1m) == 141 and process.stderr() == ""
-
-    write_file("jobs.csv", "{jobs_header}ann,HR,staff,2025-01-01,")
-    expect run_command(future) == refusal(1, ["jobs.csv:2: HR isn't in the chart on 2025-01-01"])
   })
+
+  mistaken = Files { chart: example.chart, jobs: "{jobs_header}ann,HR,staff,2025-01-01," }
+  expect mistaken.run(today: "2999-12-31")
+    == refusal(1, ["jobs.csv:2: HR isn't in the chart on 2025-01-01"])
 }
 
 test "mistakes in the records are reported with their file and line" with scenarios {
-  with_example(() => {
-    write_file("jobs.csv", "{jobs_header}ann,HR,staff,2025-01-01,\nbo,WEB,staff,2025-01-01,\n")
-    expect run_command(example) == refusal(1, [
-      "jobs.csv:2: HR isn't in the chart on 2025-01-01",
-      "jobs.csv:3: WEB doesn't open until 2025-07-01",
-    ])
-    write_file("chart.csv", "{chart_header}2025-01-01,close,HR,,,\n")
-    expect run_command(example) == refusal(1, ["chart.csv:2: HR isn't in the chart on 2025-01-01"])
-  })
+  rows = "ann,HR,staff,2025-01-01,\nbo,WEB,staff,2025-01-01,\n"
+  files = Files { chart: example.chart, jobs: jobs_header + rows }
+  expect files.run() == refusal(1, [
+    "jobs.csv:2: HR isn't in the chart on 2025-01-01",
+    "jobs.csv:3: WEB doesn't open until 2025-07-01",
+  ])
+  wrong_chart = Files { ..files, chart: "{chart_header}2025-01-01,close,HR,,,\n" }
+  expect wrong_chart.run() == refusal(1, ["chart.csv:2: HR isn't in the chart on 2025-01-01"])
 }
 
 // Engineering has three teams, and Technology none. The next row would be on line 7.
@@ -875,11 +875,6 @@ const two_divisions = """
   2020-01-01,open,APP,Apps,ENG,
   2020-01-01,open,QA,Quality,ENG,
   """
-
-fn write_records(jobs_file: Str, chart_rows: Str = "") {
-  write_file("jobs.csv", jobs_file)
-  write_file("chart.csv", "{two_divisions}\n{chart_rows}")
-}
 
 test "a ditto mark is refused in each of the three files" with scenarios {
   jobs_file = """
@@ -896,13 +891,18 @@ test "a ditto mark is refused in each of the three files" with scenarios {
     """
   list = "reason,kind,note\nManager,resigned,\"\nRole cut,layoff,\"\n"
   message = "a lone quote, such as a ditto mark, would join this line to the next"
-  with_example(() => {
-    write_records(jobs_file)
-    expect run_command(example) == refusal(1, ["jobs.csv:3: {message}"])
-    write_records("{jobs_header}ada,WEB,staff,2025-01-06,", chart_rows)
-    expect run_command(example) == refusal(1, ["chart.csv:7: {message}"])
-    expect run_with_reasons("", list: list) == refusal(1, ["reasons.csv:2: {message}"])
-  })
+  in_jobs = Files { chart: two_divisions, jobs: jobs_file }
+  expect in_jobs.run() == refusal(1, ["jobs.csv:3: {message}"])
+
+  in_chart = Files {
+    chart: "{two_divisions}\n{chart_rows}",
+    jobs: "{jobs_header}ada,WEB,staff,2025-01-06,",
+  }
+
+  expect in_chart.run() == refusal(1, ["chart.csv:7: {message}"])
+
+  in_reasons = Files { chart: three_teams, jobs: jobs_header_with_reason, reasons: list }
+  expect in_reasons.run() == refusal(1, ["reasons.csv:2: {message}"])
 }
 
 const two_mergers = "2025-06-02,merge,ENG,,,TECH\n2025-06-02,merge,WEB,,,APP"
@@ -929,10 +929,8 @@ test "a transfer between two teams doesn't count against a common parent that en
 
     Starters count for the unit that hired them, and only at milestones they've had time to reach.
     """
-  with_example(() => {
-    write_records("{jobs_header}{rows}", two_mergers)
-    expect run_command("{example} --chart then") == prints(expected)
-  })
+  files = Files { chart: "{two_divisions}\n{two_mergers}", jobs: jobs_header + rows }
+  expect files.run("--chart then") == prints(expected)
 }
 
 test "a transfer inside a unit that ends is listed ahead of the reorganization" with scenarios {
@@ -956,10 +954,8 @@ test "a transfer inside a unit that ends is listed ahead of the reorganization" 
     2025-06-02  ben       reorganization  from ENG/QA to TECH/QA
     2025-06-02  cleo      transfer        from ENG/WEB to TECH
     """
-  with_example(() => {
-    write_records(jobs_file, two_mergers)
-    expect run_command("{example} --changes") == prints(expected)
-  })
+  files = Files { chart: "{two_divisions}\n{two_mergers}", jobs: jobs_file }
+  expect files.run("--changes") == prints(expected)
 }
 
 test "a closure within --max-gap days of a departure makes it a layoff, once it has happened"
@@ -987,26 +983,29 @@ test "a closure within --max-gap days of a departure makes it a layoff, once it 
     2025-03-01  cleo      departure  from ENG/QA (resigned: Better pay)
     2025-03-01  dev       departure  from ENG/WEB (unknown)
     """
-  command = "jobs.csv chart.csv --from 2025-01-01 --max-gap 2 --reasons reasons.csv --changes"
-  with_example(() => {
-    write_records(jobs_file, "2025-03-03,close,QA,,,\n2025-03-03,merge,WEB,,,APP")
-    expect run_command("{command} --as-of 2026-12-31") == prints(afterward)
-    expect run_command("{command} --as-of 2025-03-02") == prints(on_sunday)
-  })
+  files = Files {
+    chart: "{two_divisions}\n2025-03-03,close,QA,,,\n2025-03-03,merge,WEB,,,APP",
+    jobs: jobs_file,
+    reasons: sample_reasons,
+  }
+
+  options = "--from 2025-01-01 --max-gap 2 --changes"
+  expect files.run(options) == prints(afterward)
+  expect files.run(options, today: "2025-03-02") == prints(on_sunday)
 }
 
 test "a missing file or a backward period stops it from starting" with scenarios {
-  with_example(() => {
+  expect example.run("--from 2027-01-01")
+    == refusal(2, ["--from is after the period's last day, 2026-12-31"])
+  example.on_machine(() => {
     expect run_command("x chart.csv") == refusal(2, ["x: no such file or folder"])
-    expect run_command("{example} --from 2027-01-01")
-      == refusal(2, ["--from is after the period's last day, 2026-12-31"])
     expect run_command("--help").stdout.contains("usage")
   })
 }
 
 test "a reader that goes away ends the tool with 141" with scenarios {
-  with_example(() => {
-    process = start_command(example)
+  example.on_machine(() => {
+    process = start_command("jobs.csv chart.csv --as-of 2026-12-31")
     process.close_output()
     expect process.wait_for_exit(1m) == 141
   })
@@ -1015,7 +1014,7 @@ test "a reader that goes away ends the tool with 141" with scenarios {
 // Runs a scene after every date that's drawn for a random company, so that no --as-of is warned
 // about.
 fn in_hindsight(scene: fn()) {
-  with_example(() => {
+  example.on_machine(() => {
     expect tasks.sleep(10 * 365 * 24h) == :woke
     scene()
   })

@@ -12,7 +12,7 @@ pub const jobs_header = "employee,unit,type,start,end\n"
 pub const jobs_header_with_reason = "employee,unit,type,start,end,reason\n"
 pub const chart_header = "date,change,unit,name,parent,into\n"
 
-pub const reasons_file = """
+pub const sample_reasons = """
   reason,kind
   Manager,resigned
   Better pay,resigned
@@ -57,7 +57,13 @@ pub fn staff_of(
 // These rows end with a reason.
 pub fn staff_with_reasons(org: Chart, rows: Str, max_gap: Size = 0) -> List<Employment> {
   spells = jobs.read_spells("{jobs_header_with_reason}{rows}", max_gap, has_reasons: true)
-  classify.employments(spells, org, day("2026-12-31"), leaving.read_reasons(reasons_file), max_gap)
+  classify.employments(
+    spells,
+    org,
+    day("2026-12-31"),
+    leaving.read_reasons(sample_reasons),
+    max_gap,
+  )
 }
 
 pub fn year_2025() -> Period { Period { from: day("2025-01-01"), to: day("2025-12-31") } }
