@@ -1,7 +1,7 @@
 // Works out the report for a simulated company, slowly and straight from README.md's words. It uses
 // none of the program's code.
 import time { Date }
-import ./company { Company, Event, Exit, Route, State, later, reasons }
+import ./simulation { Company, Event, Exit, Route, State, later, reasons }
 
 pub data Question {
   from: Date,

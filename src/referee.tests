@@ -1,7 +1,7 @@
 // Judges whether two well-formed files contradict each other, slowly and straight from the words of
 // README.md and NOTES.md. It uses none of the program's code.
 import time { Date }
-import ./company { later }
+import ./simulation { later }
 
 data ChartRow { line: Int, date: Date, change: Text, unit: Text, parent: Text, into: List<Text> }
 

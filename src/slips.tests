@@ -1,7 +1,7 @@
 // Makes the mistakes and the mess that a clerk might, in a random company's files.
 import random { Rng }
 import time { Date }
-import ./company { later }
+import ./simulation { later }
 
 // Each of these leaves the cells well formed, and may or may not make the records contradictory.
 pub type Slip = lost_row | repeated_row | wrong_cell | day_early | day_late
@@ -74,6 +74,12 @@ pub fn with_clutter(file: Str, edit rng: Rng) -> Text {
   }
 
   text_of(rows)
+}
+
+pub fn with_rows_shuffled(file: Str, order: u32) -> Text {
+  var lines = file.lines(), rng = random.new(order)
+  rng.shuffle(edit lines[1..])
+  lines.join("\n")
 }
 
 fn date_columns(row: [Text]) -> List<Int> {
