@@ -2,7 +2,9 @@
 // these helpers for the rest of the rules, with a file for each subject.
 import tasks
 import server/scenarios { CommandResult, run_command, start_command }
-import ./samples { chart_header, jobs_header, jobs_header_with_reason, sample_reasons }
+import ./samples {
+  chart_header, jobs_header, jobs_header_with_reason, sample_reasons, three_teams, two_divisions,
+}
 import ./simulation { later }
 
 const example_jobs: [u8] = embed "../example/jobs.csv"
@@ -42,12 +44,12 @@ pub fn Files.run(
 }
 
 // The files in example/, which README.md shows.
-const example = Files { chart: example_chart.utf8_lossy(), jobs: example_jobs.utf8_lossy() }
+pub const example = Files { chart: example_chart.utf8_lossy(), jobs: example_jobs.utf8_lossy() }
 const example_with_reasons = Files { ..example, reasons: example_reasons.utf8_lossy() }
 
-fn prints(lines: Str) -> CommandResult { CommandResult { stdout: "{lines}\n" } }
+pub fn prints(lines: Str) -> CommandResult { CommandResult { stdout: "{lines}\n" } }
 
-fn refusal(exit_code: u8, messages: [Str]) -> CommandResult {
+pub fn refusal(exit_code: u8, messages: [Str]) -> CommandResult {
   CommandResult { exit_code, stderr: messages.map(message => "retention: {message}\n").join("") }
 }
 
@@ -91,197 +93,6 @@ test "every change in the period is listed with its kind" with scenarios {
     """
   expect example.run("--changes --from 2025-07-01 --to 2026-02-28") == prints(expected)
 }
-
-test "--max-gap keeps a weekend between two jobs from being a departure" with scenarios {
-  rows = "ann,ENG,staff,2024-01-01,2025-01-31\nann,OPS,staff,2025-02-03,"
-  expected = """
-    Date        Employee  Change    Detail
-    2025-02-03  ann       transfer  from ENG to OPS
-    """
-  files = Files { chart: example.chart, jobs: jobs_header + rows }
-  expect files.run("--changes --from 2025-01-01 --to 2025-03-01 --max-gap 2") == prints(expected)
-}
-
-const one_team = """
-  date,change,unit,name,parent,into
-  2024-01-01,open,ENG,Engineering,,
-  2024-01-01,open,OPS,Operations,,
-  2024-01-01,open,PROD,Product,ENG,
-  """
-
-// The first of March is a Saturday.
-const product_splits = """
-  2025-03-01,open,WEB,Web,ENG,
-  2025-03-01,open,APP,Apps,ENG,
-  2025-03-01,split,PROD,,,WEB;APP
-  """
-
-const over_weekends = "--from 2025-02-01 --max-gap 2"
-
-test "a split in a bridged gap is a reorganization, and a conversion waits for its job"
-    with scenarios {
-  rows = """
-    e1,PROD,staff,2025-01-06,2025-02-28
-    e1,WEB,staff,2025-03-03,
-    e2,PROD,intern,2025-01-06,2025-02-28
-    e2,APP,staff,2025-03-03,
-    """
-  expected = """
-    Date        Employee  Change          Detail
-    2025-03-01            reorganization  WEB opened as Web under ENG
-    2025-03-01            reorganization  APP opened as Apps under ENG
-    2025-03-01            reorganization  PROD split into WEB, APP
-    2025-03-01  e1        reorganization  from ENG/PROD to ENG/WEB
-    2025-03-01  e2        reorganization  from ENG/PROD to ENG/APP
-    2025-03-03  e2        conversion      from intern to staff
-    """
-  files = Files { chart: "{one_team}\n{product_splits}", jobs: jobs_header + rows }
-  expect files.run("{over_weekends} --changes", today: "2025-12-31") == prints(expected)
-}
-
-test "a spin-off takes just those who are between jobs, and whose next job is there"
-    with scenarios {
-  spin_off = "2025-03-01,open,WEB,Web,ENG,\n2025-03-01,split,PROD,,,PROD;WEB"
-  rows = """
-    e1,PROD,staff,2025-01-06,2025-02-28
-    e1,WEB,staff,2025-03-03,
-    e2,PROD,staff,2025-01-06,2025-02-28
-    e2,OPS,staff,2025-03-03,
-    e3,PROD,staff,2025-01-06,2025-03-01
-    e3,WEB,staff,2025-03-03,
-    """
-  expected = """
-    Date        Employee  Change          Detail
-    2025-03-01            reorganization  WEB opened as Web under ENG
-    2025-03-01            reorganization  PROD spun off WEB
-    2025-03-01  e1        reorganization  from ENG/PROD to ENG/WEB
-    2025-03-03  e2        transfer        from ENG/PROD to OPS
-    2025-03-03  e3        transfer        from ENG/PROD to ENG/WEB
-    """
-  files = Files { chart: "{one_team}\n{spin_off}", jobs: jobs_header + rows }
-  expect files.run("{over_weekends} --changes", today: "2025-12-31") == prints(expected)
-}
-
-test "a closure in a bridged gap is a reorganization, wherever the next job is" with scenarios {
-  rows = "e1,PROD,staff,2025-01-06,2025-02-28\ne1,OPS,staff,2025-03-03,"
-  expected = """
-    Date        Employee  Change          Detail
-    2025-03-02            reorganization  PROD closed
-    2025-03-02  e1        reorganization  from ENG/PROD to OPS
-    """
-  files = Files { chart: "{one_team}\n2025-03-02,close,PROD,,,", jobs: jobs_header + rows }
-  expect files.run("{over_weekends} --changes", today: "2025-12-31") == prints(expected)
-}
-
-test "a split in a bridged gap counts before the next job has started" with scenarios {
-  rows = "e1,PROD,intern,2025-02-03,2025-02-28\ne1,WEB,staff,2025-03-03,"
-  expected = """
-    Headcount from 2025-02-01 to 2025-03-01, under the chart of 2025-03-01
-
-                                                                    Transfer  Reorg              Transfer  Reorg           Transfer
-    Unit                                   Opening  Hires  Rehires        in     in  Departures       out    out  Closing    within  Conversions
-    Whole organization                           0      1        0         0      0           0         0      0        1         0            0
-      Engineering [ENG]                          0      1        0         0      0           0         0      0        1         0            0
-        Product [PROD] (split 2025-03-01)        0      1        0         0      0           0         0      1        0         0            0
-        Web [WEB]                                0      0        0         0      1           0         0      0        1         0            0
-
-    Retention of those who started from 2025-02-01 to 2025-03-01, as of 2025-03-01
-
-                                                       Left in  Still here  Still here   Still here  Still here
-    Unit                                   Started  first year  at 30 days  at 90 days  at 6 months   at 1 year
-    Whole organization                           1           0           -           -            -           -
-      Engineering [ENG]                          1           0           -           -            -           -
-        Product [PROD] (split 2025-03-01)        1           0           -           -            -           -
-
-    Starters count for the unit that hired them, and only at milestones they've had time to reach.
-    """
-  files = Files { chart: "{one_team}\n{product_splits}", jobs: jobs_header + rows }
-  expect files.run(over_weekends, today: "2025-03-01") == prints(expected)
-}
-
-test "the earlier job is refused if a split or a closure can't lead to the next" with scenarios {
-  opens_too_late = "2025-03-01,close,PROD,,,\n2025-03-03,open,WEB,Web,ENG,"
-  (chart_rows, next, fate) =
-    each((product_splits, "OPS", "split into WEB, APP"), (opens_too_late, "WEB", "closed"))
-  rows = "e1,PROD,staff,2025-01-06,2025-02-28\ne1,{next},staff,2025-03-03,"
-  files = Files { chart: "{one_team}\n{chart_rows}", jobs: jobs_header + rows }
-  expect files.run(over_weekends, today: "2025-12-31")
-    == refusal(1, ["jobs.csv:2: PROD {fate} on 2025-03-01, so e1 needs a new job from that day"])
-}
-
-test "a transfer inside a unit that moves is never a transfer out of it or into it" with scenarios {
-  chart_rows = """
-    2024-01-01,open,ENG,Engineering,,
-    2024-01-01,open,OPS,Operations,,
-    2024-01-01,open,TECH,Technology,,
-    2024-01-01,open,WEB,Web,ENG,
-    2025-03-01,move,ENG,,TECH,
-    2025-03-01,move,WEB,,OPS,
-    2025-03-01,open,APP,Apps,ENG,
-    """
-  under_chart_then = """
-    Headcount from 2025-02-01 to 2025-12-31, under the chart of the time
-
-                                                                     Transfer  Reorg              Transfer  Reorg           Transfer
-    Unit                                    Opening  Hires  Rehires        in     in  Departures       out    out  Closing    within  Conversions
-    Whole organization                            1      0        0         0      0           0         0      0        1         1            0
-      Engineering [ENG] (until 2025-02-28)        1      0        0         0      0           0         0      1        0         0            0
-        Web [WEB] (until 2025-02-28)              1      0        0         0      0           0         1      0        0         0            0
-      Technology [TECH]                           0      0        0         0      1           0         0      0        1         1            0
-        Engineering [ENG]                         0      0        0         0      1           0         0      0        1         1            0
-          Apps [APP]                              0      0        0         1      0           0         0      0        1         0            0
-
-    Retention of those who started from 2025-02-01 to 2025-12-31, as of 2025-12-31
-
-                                    Left in  Still here  Still here   Still here  Still here
-    Unit                Started  first year  at 30 days  at 90 days  at 6 months   at 1 year
-    Whole organization        0           0           -           -            -           -
-
-    Starters count for the unit that hired them, and only at milestones they've had time to reach.
-    """
-  under_chart_today = """
-    Headcount from 2025-02-01 to 2025-12-31, under the chart of 2025-12-31
-
-                                                    Transfer  Reorg              Transfer  Reorg           Transfer
-    Unit                   Opening  Hires  Rehires        in     in  Departures       out    out  Closing    within  Conversions
-    Whole organization           1      0        0         0      0           0         0      0        1         1            0
-      Operations [OPS]           1      0        0         0      0           0         1      0        0         0            0
-        Web [WEB]                1      0        0         0      0           0         1      0        0         0            0
-      Technology [TECH]          0      0        0         1      0           0         0      0        1         0            0
-        Engineering [ENG]        0      0        0         1      0           0         0      0        1         0            0
-          Apps [APP]             0      0        0         1      0           0         0      0        1         0            0
-
-    Retention of those who started from 2025-02-01 to 2025-12-31, as of 2025-12-31
-
-                                    Left in  Still here  Still here   Still here  Still here
-    Unit                Started  first year  at 30 days  at 90 days  at 6 months   at 1 year
-    Whole organization        0           0           -           -            -           -
-
-    Starters count for the unit that hired them, and only at milestones they've had time to reach.
-    """
-  rows = "e1,WEB,staff,2024-01-08,\ne1,APP,staff,2025-03-01,"
-  files = Files { chart: chart_header + chart_rows, jobs: jobs_header + rows }
-  (period, today) = ("--from 2025-02-01", "2025-12-31")
-  expect files.run(period, today) == prints(under_chart_today)
-  expect files.run("{period} --changes", today).stdout.lines().filter(line => line.contains("e1"))
-    == ["2025-03-01  e1        transfer        from ENG/WEB to TECH/ENG/APP"]
-  expect files.run("{period} --chart then", today) == prints(under_chart_then)
-  expect together_cells(files.run("{period} --chart then --together TECH", today))[0]
-    == "0 0 0 0 1 0 0 0 1 1 0"
-  expect together_cells(files.run("{period} --chart then --together TECH,APP", today))[0]
-    == "0 0 0 0 1 0 0 0 1 1 0"
-  expect together_cells(files.run("{period} --chart then --together ENG", today))[0]
-    == "1 0 0 0 0 0 0 0 1 1 0"
-}
-
-const three_teams = """
-  date,change,unit,name,parent,into
-  2020-01-01,open,ENG,Engineering,,
-  2020-01-01,open,WEB,Web,ENG,
-  2020-01-01,open,OPS,Operations,,
-  2020-01-01,open,HELP,Help Desk,OPS,
-  2020-01-01,open,FIELD,Field Service,OPS,
-  """
 
 test "two more tables say why people left" with scenarios {
   rows = """
@@ -870,16 +681,6 @@ test "mistakes in the records are reported with their file and line" with scenar
   expect wrong_chart.run() == refusal(1, ["chart.csv:2: HR isn't in the chart on 2025-01-01"])
 }
 
-// Engineering has three teams, and Technology none. The next row would be on line 7.
-const two_divisions = """
-  date,change,unit,name,parent,into
-  2020-01-01,open,ENG,Engineering,,
-  2020-01-01,open,TECH,Technology,,
-  2020-01-01,open,WEB,Web,ENG,
-  2020-01-01,open,APP,Apps,ENG,
-  2020-01-01,open,QA,Quality,ENG,
-  """
-
 test "a ditto mark is refused in each of the three files" with scenarios {
   jobs_file = """
     employee,unit,type,start,end,note
@@ -907,59 +708,6 @@ test "a ditto mark is refused in each of the three files" with scenarios {
 
   in_reasons = Files { chart: three_teams, jobs: jobs_header_with_reason, reasons: list }
   expect in_reasons.run() == refusal(1, ["reasons.csv:2: {message}"])
-}
-
-const two_mergers = "2025-06-02,merge,ENG,,,TECH\n2025-06-02,merge,WEB,,,APP"
-
-test "a transfer between two teams doesn't count against a common parent that ends" with scenarios {
-  rows = "ada,WEB,staff,2024-01-08,\nada,QA,staff,2025-06-02,"
-  expected = """
-    Headcount from 2025-01-01 to 2026-12-31, under the chart of the time
-
-                                                                     Transfer  Reorg              Transfer  Reorg           Transfer
-    Unit                                    Opening  Hires  Rehires        in     in  Departures       out    out  Closing    within  Conversions
-    Whole organization                            1      0        0         0      0           0         0      0        1         1            0
-      Engineering [ENG] (until 2025-06-01)        1      0        0         0      0           0         0      1        0         1            0
-        Quality [QA] (until 2025-06-01)           0      0        0         1      0           0         0      1        0         0            0
-        Web [WEB] (until 2025-06-01)              1      0        0         0      0           0         1      0        0         0            0
-      Technology [TECH]                           0      0        0         0      1           0         0      0        1         0            0
-        Quality [QA]                              0      0        0         0      1           0         0      0        1         0            0
-
-    Retention of those who started from 2025-01-01 to 2026-12-31, as of 2026-12-31
-
-                                    Left in  Still here  Still here   Still here  Still here
-    Unit                Started  first year  at 30 days  at 90 days  at 6 months   at 1 year
-    Whole organization        0           0           -           -            -           -
-
-    Starters count for the unit that hired them, and only at milestones they've had time to reach.
-    """
-  files = Files { chart: "{two_divisions}\n{two_mergers}", jobs: jobs_header + rows }
-  expect files.run("--chart then") == prints(expected)
-}
-
-test "a transfer inside a unit that ends is listed ahead of the reorganization" with scenarios {
-  jobs_file = """
-    employee,unit,type,start,end,note
-    ada,WEB,staff,2024-01-08,,"asked to move,
-    and was told yes"
-    ada,QA,staff,2025-06-02,,\"\"
-    ben,ENG,staff,2024-01-08,,","
-    ben,QA,staff,2025-06-02,,
-    cleo,WEB,staff,2024-01-08,,
-    cleo,TECH,staff,2025-06-02,,
-    """
-  expected = """
-    Date        Employee  Change          Detail
-    2025-06-02            reorganization  ENG merged into TECH
-    2025-06-02            reorganization  WEB merged into APP
-    2025-06-02  ada       transfer        from ENG/WEB to ENG/QA
-    2025-06-02  ada       reorganization  from ENG/QA to TECH/QA
-    2025-06-02  ben       transfer        from ENG to ENG/QA
-    2025-06-02  ben       reorganization  from ENG/QA to TECH/QA
-    2025-06-02  cleo      transfer        from ENG/WEB to TECH
-    """
-  files = Files { chart: "{two_divisions}\n{two_mergers}", jobs: jobs_file }
-  expect files.run("--changes") == prints(expected)
 }
 
 test "a closure within --max-gap days of a departure makes it a layoff, once it has happened"

@@ -21,6 +21,26 @@ pub const sample_reasons = """
   Role cut,layoff
   """
 
+// Engineering has one team, and Operations two.
+pub const three_teams = """
+  date,change,unit,name,parent,into
+  2020-01-01,open,ENG,Engineering,,
+  2020-01-01,open,WEB,Web,ENG,
+  2020-01-01,open,OPS,Operations,,
+  2020-01-01,open,HELP,Help Desk,OPS,
+  2020-01-01,open,FIELD,Field Service,OPS,
+  """
+
+// Engineering has three teams, and Technology none. The next row would be on line 7.
+pub const two_divisions = """
+  date,change,unit,name,parent,into
+  2020-01-01,open,ENG,Engineering,,
+  2020-01-01,open,TECH,Technology,,
+  2020-01-01,open,WEB,Web,ENG,
+  2020-01-01,open,APP,Apps,ENG,
+  2020-01-01,open,QA,Quality,ENG,
+  """
+
 pub fn day(text: Str) -> Day { days.parse(text) else panic("a test's dates are valid") }
 
 // Returns the problems for which `attempt` rejects a file, each with its line.
