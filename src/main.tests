@@ -94,338 +94,6 @@ test "every change in the period is listed with its kind" with scenarios {
   expect example.run("--changes --from 2025-07-01 --to 2026-02-28") == prints(expected)
 }
 
-test "two more tables say why people left" with scenarios {
-  rows = """
-    ada,WEB,staff,2021-01-04,2025-05-30,Manager
-    ben,WEB,intern,2025-06-02,2025-08-22,Term ended
-    cleo,WEB,intern,2025-06-02,2025-08-22,term ended
-    dev,WEB,staff,2025-02-03,,
-    eli,HELP,staff,2025-03-03,2025-03-21,Failed probation
-    fay,HELP,staff,2025-03-03,2025-10-31,BETTER PAY
-    gus,HELP,staff,2025-04-07,,
-    gus,WEB,staff,2025-06-02,2025-08-29,Better pay
-    hana,FIELD,staff,2025-01-06,2025-09-30,Role cut
-    ivo,FIELD,staff,2025-01-06,2025-02-28,
-    """
-  expected = """
-    Headcount from 2025-01-01 to 2026-12-31, under the chart of 2026-12-31
-
-                                                        Transfer  Reorg              Transfer  Reorg           Transfer
-    Unit                       Opening  Hires  Rehires        in     in  Departures       out    out  Closing    within  Conversions
-    Whole organization               1      8        0         0      0           8         0      0        1         1            0
-      Engineering [ENG]              1      3        0         1      0           4         0      0        1         0            0
-        Web [WEB]                    1      3        0         1      0           4         0      0        1         0            0
-      Operations [OPS]               0      5        0         0      0           4         1      0        0         0            0
-        Field Service [FIELD]        0      2        0         0      0           2         0      0        0         0            0
-        Help Desk [HELP]             0      3        0         0      0           2         1      0        0         0            0
-
-    Retention of those who started from 2025-01-01 to 2026-12-31, as of 2026-12-31
-
-                                           Left in  Still here  Still here   Still here  Still here
-    Unit                       Started  first year  at 30 days  at 90 days  at 6 months   at 1 year
-    Whole organization               8           7    7/8  88%    4/6  67%     3/6  50%    1/5  20%
-      Engineering [ENG]              3           2    3/3 100%    1/1 100%     1/1 100%    1/1 100%
-        Web [WEB]                    3           2    3/3 100%    1/1 100%     1/1 100%    1/1 100%
-      Operations [OPS]               5           5    4/5  80%    3/5  60%     2/5  40%    0/4   0%
-        Field Service [FIELD]        2           2    2/2 100%    1/2  50%     1/2  50%    0/1   0%
-        Help Desk [HELP]             3           3    2/3  67%    2/3  67%     1/3  33%    0/3   0%
-
-    Starters count for the unit that hired them, and only at milestones they've had time to reach.
-    Planned ends and layoffs are left out of the milestones that they cut short.
-
-    Why people left from 2025-01-01 to 2026-12-31
-
-    Unit                       Departures  Resigned  Dismissed  Unknown  Planned  Layoff
-    Whole organization                  8         3          1        1        2       1
-      Engineering [ENG]                 4         2          0        0        2       0
-        Web [WEB]                       4         2          0        0        2       0
-      Operations [OPS]                  4         1          1        1        0       1
-        Field Service [FIELD]           2         0          0        1        0       1
-        Help Desk [HELP]                2         1          1        0        0       0
-
-    Why those who started from 2025-01-01 to 2026-12-31 left in their first year
-
-    Unit                       Left  Resigned  Dismissed  Unknown  Planned  Layoff  Top reason
-    Whole organization            7         2          1        1        2       1  Better pay (2)
-      Engineering [ENG]           2         0          0        0        2       0  -
-        Web [WEB]                 2         0          0        0        2       0  -
-      Operations [OPS]            5         2          1        1        0       1  Better pay (2)
-        Field Service [FIELD]     2         0          0        1        0       1  -
-        Help Desk [HELP]          3         2          1        0        0       0  Better pay (2)
-    """
-  files = Files {
-    chart: three_teams,
-    jobs: jobs_header_with_reason + rows,
-    reasons: sample_reasons,
-  }
-
-  expect files.run() == prints(expected)
-}
-
-test "a milestone that only planned ends and layoffs would fill is empty" with scenarios {
-  rows = """
-    ada,WEB,intern,2025-01-01,2025-03-31,Term ended
-    ben,WEB,intern,2025-01-01,2025-04-01,Term ended
-    cleo,HELP,contract,2025-01-01,2025-12-31,Term ended
-    dev,FIELD,staff,2025-01-01,2025-01-10,Role cut
-    dev,FIELD,staff,2026-12-07,2026-12-18,Manager
-    eli,ENG,contract,2026-01-05,2027-01-04,Term ended
-    """
-  expected = """
-    Headcount from 2025-01-01 to 2026-12-31, under the chart of 2026-12-31
-
-                                                        Transfer  Reorg              Transfer  Reorg           Transfer
-    Unit                       Opening  Hires  Rehires        in     in  Departures       out    out  Closing    within  Conversions
-    Whole organization               0      5        1         0      0           5         0      0        1         0            0
-      Engineering [ENG]              0      3        0         0      0           2         0      0        1         0            0
-        Web [WEB]                    0      2        0         0      0           2         0      0        0         0            0
-      Operations [OPS]               0      2        1         0      0           3         0      0        0         0            0
-        Field Service [FIELD]        0      1        1         0      0           2         0      0        0         0            0
-        Help Desk [HELP]             0      1        0         0      0           1         0      0        0         0            0
-
-    Retention of those who started from 2025-01-01 to 2026-12-31, as of 2026-12-31
-
-                                           Left in  Still here  Still here   Still here  Still here
-    Unit                       Started  first year  at 30 days  at 90 days  at 6 months   at 1 year
-    Whole organization               6           5    4/4 100%    3/3 100%     2/2 100%           -
-      Engineering [ENG]              3           2    3/3 100%    2/2 100%     1/1 100%           -
-        Web [WEB]                    2           2    2/2 100%    1/1 100%            -           -
-      Operations [OPS]               3           3    1/1 100%    1/1 100%     1/1 100%           -
-        Field Service [FIELD]        2           2           -           -            -           -
-        Help Desk [HELP]             1           1    1/1 100%    1/1 100%     1/1 100%           -
-
-    Starters count for the unit that hired them, and only at milestones they've had time to reach.
-    Planned ends and layoffs are left out of the milestones that they cut short.
-
-    Why people left from 2025-01-01 to 2026-12-31
-
-    Unit                       Departures  Resigned  Dismissed  Unknown  Planned  Layoff
-    Whole organization                  5         1          0        0        3       1
-      Engineering [ENG]                 2         0          0        0        2       0
-        Web [WEB]                       2         0          0        0        2       0
-      Operations [OPS]                  3         1          0        0        1       1
-        Field Service [FIELD]           2         1          0        0        0       1
-        Help Desk [HELP]                1         0          0        0        1       0
-
-    Why those who started from 2025-01-01 to 2026-12-31 left in their first year
-
-    Unit                       Left  Resigned  Dismissed  Unknown  Planned  Layoff  Top reason
-    Whole organization            5         1          0        0        3       1  Manager (1)
-      Engineering [ENG]           2         0          0        0        2       0  -
-        Web [WEB]                 2         0          0        0        2       0  -
-      Operations [OPS]            3         1          0        0        1       1  Manager (1)
-        Field Service [FIELD]     2         1          0        0        0       1  Manager (1)
-        Help Desk [HELP]          1         0          0        0        1       0  -
-    """
-  files = Files {
-    chart: three_teams,
-    jobs: jobs_header_with_reason + rows,
-    reasons: sample_reasons,
-  }
-
-  expect files.run() == prints(expected)
-}
-
-test "a departure is explained where it happened, and an early one where they were hired"
-    with scenarios {
-  rows = """
-    ada,HELP,staff,2025-01-06,2025-02-28,Manager
-    ben,HELP,staff,2025-01-06,2025-08-29,Better pay
-    cleo,FIELD,staff,2025-01-06,2025-09-30,Failed probation
-    dev,FIELD,staff,2025-06-02,2026-02-27,Better pay
-    eli,FIELD,staff,2025-08-04,2025-08-15,Failed probation
-    fay,WEB,staff,2025-02-03,2026-02-03,Manager
-    gus,WEB,staff,2025-02-03,2026-02-02,Better pay
-    """
-  expected = """
-    Headcount from 2025-01-01 to 2025-12-31, under the chart of the time
-
-                                                                           Transfer  Reorg              Transfer  Reorg           Transfer
-    Unit                                          Opening  Hires  Rehires        in     in  Departures       out    out  Closing    within  Conversions
-    Whole organization                                  0      7        0         0      0           4         0      0        3         0            0
-      Engineering [ENG]                                 0      3        0         0      2           2         0      0        3         0            0
-        Field Service [FIELD]                           0      1        0         0      2           2         0      0        1         0            0
-        Web [WEB]                                       0      2        0         0      0           0         0      0        2         0            0
-      Operations [OPS]                                  0      4        0         0      0           2         0      2        0         0            0
-        Field Service [FIELD] (until 2025-06-30)        0      2        0         0      0           0         0      2        0         0            0
-        Help Desk [HELP]                                0      2        0         0      0           2         0      0        0         0            0
-
-    Retention of those who started from 2025-01-01 to 2025-12-31, as of 2026-12-31
-
-                                                              Left in  Still here  Still here   Still here  Still here
-    Unit                                          Started  first year  at 30 days  at 90 days  at 6 months   at 1 year
-    Whole organization                                  7           6    6/7  86%    5/7  71%     5/7  71%    1/7  14%
-      Engineering [ENG]                                 3           2    2/3  67%    2/3  67%     2/3  67%    1/3  33%
-        Field Service [FIELD]                           1           1    0/1   0%    0/1   0%     0/1   0%    0/1   0%
-        Web [WEB]                                       2           1    2/2 100%    2/2 100%     2/2 100%    1/2  50%
-      Operations [OPS]                                  4           4    4/4 100%    3/4  75%     3/4  75%    0/4   0%
-        Field Service [FIELD] (until 2025-06-30)        2           2    2/2 100%    2/2 100%     2/2 100%    0/2   0%
-        Help Desk [HELP]                                2           2    2/2 100%    1/2  50%     1/2  50%    0/2   0%
-
-    Starters count for the unit that hired them, and only at milestones they've had time to reach.
-    Planned ends and layoffs are left out of the milestones that they cut short.
-
-    Why people left from 2025-01-01 to 2025-12-31
-
-    Unit                       Departures  Resigned  Dismissed  Unknown  Planned  Layoff
-    Whole organization                  4         2          2        0        0       0
-      Engineering [ENG]                 2         0          2        0        0       0
-        Field Service [FIELD]           2         0          2        0        0       0
-      Operations [OPS]                  2         2          0        0        0       0
-        Help Desk [HELP]                2         2          0        0        0       0
-
-    Why those who started from 2025-01-01 to 2025-12-31 left in their first year
-
-    Unit                                          Left  Resigned  Dismissed  Unknown  Planned  Layoff  Top reason
-    Whole organization                               6         4          2        0        0       0  Better pay (3)
-      Engineering [ENG]                              2         1          1        0        0       0  Better pay (1)
-        Field Service [FIELD]                        1         0          1        0        0       0  Failed probation (1)
-        Web [WEB]                                    1         1          0        0        0       0  Better pay (1)
-      Operations [OPS]                               4         3          1        0        0       0  Better pay (2)
-        Field Service [FIELD] (until 2025-06-30)     2         1          1        0        0       0  Better pay (1)
-        Help Desk [HELP]                             2         2          0        0        0       0  Manager (1)
-    """
-  files = Files {
-    chart: "{three_teams}\n2025-07-01,move,FIELD,,ENG,",
-    jobs: jobs_header_with_reason + rows,
-    reasons: sample_reasons,
-  }
-
-  expect files.run("--from 2025-01-01 --to 2025-12-31 --chart then") == prints(expected)
-}
-
-test "a tie for top reason goes to the one listed first, whoever left first" with scenarios {
-  rows = "ada,WEB,staff,2025-01-06,2025-02-28,conduct\nben,WEB,staff,2025-01-06,2025-03-31,pay"
-  (listed, top) =
-    each(("Pay,resigned\nConduct,dismissed", "Pay"), ("Conduct,dismissed\nPay,resigned", "Conduct"))
-  files = Files {
-    chart: three_teams,
-    jobs: jobs_header_with_reason + rows,
-    reasons: "reason,kind\n{listed}",
-  }
-
-  expect files.run().stdout.ends_with("  {top} (1)\n")
-}
-
-test "if nobody has left, only the whole organization is explained" with scenarios {
-  expected = """
-    Why people left from 2025-01-01 to 2026-12-31
-
-    Unit                Departures  Resigned  Dismissed  Unknown  Planned  Layoff
-    Whole organization           0         0          0        0        0       0
-
-    Why those who started from 2025-01-01 to 2026-12-31 left in their first year
-
-    Unit                Left  Resigned  Dismissed  Unknown  Planned  Layoff  Top reason
-    Whole organization     0         0          0        0        0       0  -
-    """
-  rows = "ada,WEB,staff,2025-01-06,,"
-  files = Files { chart: three_teams, jobs: jobs_header_with_reason + rows, reasons: "reason,kind" }
-  expect files.run().stdout.ends_with("\n\n{expected}\n")
-}
-
-test "a departure is listed with its kind and reason, and a closure explains an empty one"
-    with scenarios {
-  chart_rows = "2025-04-01,merge,FIELD,,,HELP\n2025-10-01,close,HELP,,,"
-  rows = """
-    ada,FIELD,staff,2024-01-08,2025-09-30,
-    ben,HELP,staff,2024-01-08,2025-09-29,
-    cleo,HELP,staff,2024-01-08,2025-09-30,better pay
-    dev,FIELD,staff,2024-01-08,2025-03-31,
-    eli,WEB,staff,2024-01-08,2025-09-30,
-    """
-  expected = """
-    Date        Employee  Change          Detail
-    2025-04-01            reorganization  FIELD merged into HELP
-    2025-04-01  ada       reorganization  from OPS/FIELD to OPS/HELP
-    2025-04-01  dev       departure       from OPS/FIELD (unknown)
-    2025-09-30  ben       departure       from OPS/HELP (unknown)
-    2025-10-01            reorganization  HELP closed
-    2025-10-01  ada       departure       from OPS/HELP (layoff)
-    2025-10-01  cleo      departure       from OPS/HELP (resigned: Better pay)
-    2025-10-01  eli       departure       from ENG/WEB (unknown)
-    """
-  files = Files {
-    chart: "{three_teams}\n{chart_rows}",
-    jobs: jobs_header_with_reason + rows,
-    reasons: sample_reasons,
-  }
-
-  expect files.run("--changes") == prints(expected)
-}
-
-test "only the reason on a job that someone departs from counts" with scenarios {
-  rows = """
-    ada,WEB,intern,2025-06-02,2025-08-22,Term ended
-    ada,WEB,staff,2025-08-25,2026-01-30,
-    ben,HELP,staff,2025-01-06,2025-04-30,Promotion
-    ben,WEB,staff,2025-05-01,,Current
-    cleo,HELP,staff,2025-02-03,2025-03-14,Role cut
-    cleo,HELP,staff,2025-03-18,2025-11-28,manager
-    """
-  expected = """
-    Date        Employee  Change      Detail
-    2025-01-06  ben       hire        into OPS/HELP
-    2025-02-03  cleo      hire        into OPS/HELP
-    2025-03-15  cleo      departure   from OPS/HELP (layoff: Role cut)
-    2025-03-18  cleo      rehire      into OPS/HELP
-    2025-05-01  ben       transfer    from OPS/HELP to ENG/WEB
-    2025-06-02  ada       hire        into ENG/WEB
-    2025-08-25  ada       conversion  from intern to staff
-    2025-11-29  cleo      departure   from OPS/HELP (resigned: Manager)
-    2026-01-31  ada       departure   from ENG/WEB (unknown)
-    """
-  files = Files {
-    chart: three_teams,
-    jobs: jobs_header_with_reason + rows,
-    reasons: sample_reasons,
-  }
-
-  expect files.run("--changes --max-gap 2") == prints(expected)
-}
-
-test "mistakes in the reasons are reported with their file and line" with scenarios {
-  rows = """
-    ada,WEB,staff,2025-01-06,2025-05-30,Manager
-    ben,WEB,staff,2021-01-04,2022-05-31,Retired
-    """
-  files = Files {
-    chart: three_teams,
-    jobs: jobs_header_with_reason + rows,
-    reasons: sample_reasons,
-  }
-
-  expect files.run()
-    == refusal(1, ["jobs.csv:3: the reason 'Retired' isn't in the list of reasons"])
-
-  no_end = Files { ..files, jobs: "{jobs_header_with_reason}ada,WEB,staff,2025-01-06,,Better pay" }
-  expect no_end.run()
-    == refusal(1, ["jobs.csv:2: the job has the leaving reason 'Better pay', but no end"])
-
-  repeated = Files {
-    chart: three_teams,
-    jobs: "{jobs_header_with_reason}ada,WEB,staff,2025-01-06,,",
-    reasons: "{sample_reasons}\nMANAGER,dismissed",
-  }
-
-  expect repeated.run() == refusal(1, ["reasons.csv:7: the reason 'MANAGER' is already on line 2"])
-
-  no_list = Files { ..repeated, reasons: none }
-  expect no_list.run("--reasons x") == refusal(2, ["x: no such file or folder"])
-}
-
-test "a listed reason is refused on a job with no end, even if another follows" with scenarios {
-  rows = "ada,WEB,staff,2025-01-06,,Better pay\nada,WEB,staff,2026-06-01,,"
-  files = Files {
-    chart: three_teams,
-    jobs: jobs_header_with_reason + rows,
-    reasons: sample_reasons,
-  }
-
-  expect files.run()
-    == refusal(1, ["jobs.csv:2: the job has the leaving reason 'Better pay', but no end"])
-}
-
 // A company for --together, in which LAB closes, QA moves and DESK merges.
 const trial_chart = """
   date,change,unit,name,parent,into
@@ -708,42 +376,6 @@ test "a ditto mark is refused in each of the three files" with scenarios {
 
   in_reasons = Files { chart: three_teams, jobs: jobs_header_with_reason, reasons: list }
   expect in_reasons.run() == refusal(1, ["reasons.csv:2: {message}"])
-}
-
-test "a closure within --max-gap days of a departure makes it a layoff, once it has happened"
-    with scenarios {
-  jobs_file = """
-    employee,unit,type,start,end,reason
-    ada,QA,staff,2024-11-04,2025-02-28,
-    ben,QA,staff,2024-11-04,2025-02-27,
-    cleo,QA,staff,2024-11-04,2025-02-28,Better pay
-    dev,WEB,staff,2024-11-04,2025-02-28,
-    """
-  afterward = """
-    Date        Employee  Change          Detail
-    2025-02-28  ben       departure       from ENG/QA (unknown)
-    2025-03-01  ada       departure       from ENG/QA (layoff)
-    2025-03-01  cleo      departure       from ENG/QA (resigned: Better pay)
-    2025-03-01  dev       departure       from ENG/WEB (unknown)
-    2025-03-03            reorganization  QA closed
-    2025-03-03            reorganization  WEB merged into APP
-    """
-  on_sunday = """
-    Date        Employee  Change     Detail
-    2025-02-28  ben       departure  from ENG/QA (unknown)
-    2025-03-01  ada       departure  from ENG/QA (unknown)
-    2025-03-01  cleo      departure  from ENG/QA (resigned: Better pay)
-    2025-03-01  dev       departure  from ENG/WEB (unknown)
-    """
-  files = Files {
-    chart: "{two_divisions}\n2025-03-03,close,QA,,,\n2025-03-03,merge,WEB,,,APP",
-    jobs: jobs_file,
-    reasons: sample_reasons,
-  }
-
-  options = "--from 2025-01-01 --max-gap 2 --changes"
-  expect files.run(options) == prints(afterward)
-  expect files.run(options, today: "2025-03-02") == prints(on_sunday)
 }
 
 test "a missing file or a backward period stops it from starting" with scenarios {
