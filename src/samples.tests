@@ -21,6 +21,15 @@ pub const sample_reasons = """
   Role cut,layoff
   """
 
+// Engineering and Operations have a team each. The next row would be on line 6.
+pub const two_teams = """
+  date,change,unit,name,parent,into
+  2020-01-01,open,ENG,Engineering,,
+  2020-01-01,open,OPS,Operations,,
+  2020-01-01,open,WEB,Web,ENG,
+  2020-01-01,open,HELP,Help Desk,OPS,
+  """
+
 // Engineering has one team, and Operations two.
 pub const three_teams = """
   date,change,unit,name,parent,into

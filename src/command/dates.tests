@@ -3,7 +3,7 @@ import tasks
 import time
 import server/scenarios { CommandResult, run_command, start_command }
 import /src/main { Files, example, example_with_reasons, prints, refusal }
-import /src/samples { jobs_header, two_divisions }
+import /src/samples { jobs_header, two_divisions, two_teams }
 import /src/simulation { later }
 
 test "without --as-of, today comes from the clock" with scenarios {
@@ -61,4 +61,9 @@ test "a run that fails, or has no --as-of, gives no warning" with scenarios {
   mistaken = Files { chart: example.chart, jobs: "{jobs_header}ann,HR,staff,2025-01-01," }
   expect mistaken.run(today: "2999-12-31")
     == refusal(1, ["jobs.csv:2: HR isn't in the chart on 2025-01-01"])
+}
+
+test "the period can't end after today" with scenarios {
+  files = Files { chart: two_teams, jobs: "{jobs_header}ada,WEB,staff,2025-01-06," }
+  expect files.run("--to 2027-01-01") == refusal(2, ["--to is after today, 2026-12-31"])
 }

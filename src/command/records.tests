@@ -1,8 +1,8 @@
 // How the files are read, and how their mistakes are reported.
 import server/scenarios
-import /src/main { Files, example, refusal }
+import /src/main { Files, example, prints, refusal }
 import /src/samples {
-  chart_header, jobs_header, jobs_header_with_reason, three_teams, two_divisions,
+  chart_header, jobs_header, jobs_header_with_reason, three_teams, two_divisions, two_teams,
 }
 
 test "mistakes in the records are reported with their file and line" with scenarios {
@@ -43,4 +43,44 @@ test "a ditto mark is refused in each of the three files" with scenarios {
 
   in_reasons = Files { chart: three_teams, jobs: jobs_header_with_reason, reasons: list }
   expect in_reasons.run() == refusal(1, ["reasons.csv:2: {message}"])
+}
+
+test "ids are exact, and a short posting after a job with no end finishes in a departure"
+    with scenarios {
+  jobs_file = """
+    Start, END ,Employee,Type,Unit
+    2025-03-03,2025-03-14,ada,acting,WEB
+    ,,
+    2025-01-06,, ada ,staff,HELP
+    2025-02-03,,007,staff,WEB
+    2025-04-07,,007,STAFF,WEB
+    2025-05-05,,7,staff,HELP
+    """
+  expected = """
+    Date        Employee  Change      Detail
+    2025-01-06  ada       hire        into OPS/HELP
+    2025-02-03  007       hire        into ENG/WEB
+    2025-03-03  ada       transfer    from OPS/HELP to ENG/WEB
+    2025-03-03  ada       conversion  from staff to acting
+    2025-03-15  ada       departure   from ENG/WEB
+    2025-05-05  7         hire        into OPS/HELP
+    """
+  files = Files { chart: two_teams, jobs: "{jobs_file}\n".replace("\n", "\r\n") }
+  expect files.run("--changes") == prints(expected)
+}
+
+test "a job can't start on the last day of the one before it" with scenarios {
+  rows = "ada,WEB,staff,2025-01-06,2025-06-02\nada,HELP,staff,2025-06-02,"
+  files = Files { chart: two_teams, jobs: jobs_header + rows }
+  expect files.run() == refusal(1, ["jobs.csv:3: ada still has the job on line 2 on 2025-06-02"])
+}
+
+test "a unit can't close with a team still under it" with scenarios {
+  files = Files {
+    chart: "{two_teams}\n2025-06-02,close,OPS,,,",
+    jobs: "{jobs_header}ada,WEB,staff,2025-01-06,",
+  }
+
+  expect files.run()
+    == refusal(1, ["chart.csv:6: HELP is still under OPS, so move or close it by that day"])
 }

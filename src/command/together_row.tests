@@ -1,7 +1,7 @@
 // The row that --together adds, and which codes it accepts.
 import server/scenarios
 import /src/main { Files, prints, refusal, together_cells }
-import /src/samples { jobs_header_with_reason, sample_reasons, three_teams }
+import /src/samples { jobs_header_with_reason, sample_reasons, three_teams, two_teams }
 
 // A company for --together, in which LAB closes, QA moves and DESK merges.
 const trial_chart = """
@@ -177,4 +177,48 @@ test "a wrong --together stops it from starting" with scenarios {
     ("WEB,HELP --changes", "--together can't be used with --changes"),
   )
   expect trial.run("--together {options}") == refusal(2, [message])
+}
+
+test "a split unit is in neither its successors' row nor a division that one has left"
+    with scenarios {
+  chart_rows = """
+    2020-01-01,open,PROD,Product,ENG,
+    2025-07-01,open,APP,Apps,ENG,
+    2025-07-01,split,PROD,,,WEB;APP
+    2026-12-01,move,WEB,,OPS,
+    """
+  jobs_file = """
+    employee,unit,type,start,end
+    ada,PROD,staff,2025-01-06,2025-02-28
+    ben,PROD,staff,2025-01-06,
+    ben,APP,staff,2025-07-01,
+    cleo,WEB,staff,2025-09-01,
+    """
+  expected = """
+    Headcount from 2025-01-01 to 2026-12-31, under the chart of 2026-12-31
+
+                                                                  Transfer  Reorg              Transfer  Reorg           Transfer
+    Unit                                 Opening  Hires  Rehires        in     in  Departures       out    out  Closing    within  Conversions
+    Whole organization                         0      3        0         0      0           1         0      0        2         0            0
+      Engineering [ENG]                        0      0        0         0      1           0         0      0        1         0            0
+        Apps [APP]                             0      0        0         0      1           0         0      0        1         0            0
+      Operations [OPS]                         0      1        0         0      0           0         0      0        1         0            0
+        Web [WEB]                              0      1        0         0      0           0         0      0        1         0            0
+      Product [PROD] (split 2025-07-01)        0      2        0         0      0           1         0      1        0         0            0
+    Together [WEB, APP]                        0      1        0         0      1           0         0      0        2         0            0
+
+    Retention of those who started from 2025-01-01 to 2026-12-31, as of 2026-12-31
+
+                                                     Left in  Still here  Still here   Still here  Still here
+    Unit                                 Started  first year  at 30 days  at 90 days  at 6 months   at 1 year
+    Whole organization                         3           1    3/3 100%    2/3  67%     2/3  67%    2/3  67%
+      Operations [OPS]                         1           0    1/1 100%    1/1 100%     1/1 100%    1/1 100%
+        Web [WEB]                              1           0    1/1 100%    1/1 100%     1/1 100%    1/1 100%
+      Product [PROD] (split 2025-07-01)        2           1    2/2 100%    1/2  50%     1/2  50%    1/2  50%
+    Together [WEB, APP]                        1           0    1/1 100%    1/1 100%     1/1 100%    1/1 100%
+
+    Starters count for the unit that hired them, and only at milestones they've had time to reach.
+    """
+  files = Files { chart: "{two_teams}\n{chart_rows}", jobs: jobs_file }
+  expect files.run("--together WEB,APP") == prints(expected)
 }

@@ -1,7 +1,7 @@
 // The report under --reasons: its two more tables, and the milestones that were cut short.
 import server/scenarios
 import /src/main { Files, prints }
-import /src/samples { jobs_header_with_reason, sample_reasons, three_teams }
+import /src/samples { jobs_header_with_reason, sample_reasons, three_teams, two_teams }
 
 test "two more tables say why people left" with scenarios {
   rows = """
@@ -231,4 +231,56 @@ test "if nobody has left, only the whole organization is explained" with scenari
   rows = "ada,WEB,staff,2025-01-06,,"
   files = Files { chart: three_teams, jobs: jobs_header_with_reason + rows, reasons: "reason,kind" }
   expect files.run().stdout.ends_with("\n\n{expected}\n")
+}
+
+test "one resignation among interns can be 0%, and a wide gap hides a dismissal" with scenarios {
+  jobs_file = """
+    employee,unit,type,start,end,reason
+    ada,WEB,intern,2025-06-02,2025-08-22,Term ended
+    ben,WEB,intern,2025-06-02,2025-08-22,Term ended
+    cleo,WEB,intern,2025-06-02,2025-08-15,Better pay
+    dev,HELP,staff,2025-01-06,2025-01-24,Failed probation
+    dev,OPS,staff,2025-02-17,,
+    """
+  list = "reason,kind\nBetter pay,resigned\nFailed probation,dismissed\nTerm ended,planned\n"
+  expected = """
+    Headcount from 2025-01-01 to 2026-12-31, under the chart of 2026-12-31
+
+                                                   Transfer  Reorg              Transfer  Reorg           Transfer
+    Unit                  Opening  Hires  Rehires        in     in  Departures       out    out  Closing    within  Conversions
+    Whole organization          0      4        0         0      0           3         0      0        1         1            0
+      Engineering [ENG]         0      3        0         0      0           3         0      0        0         0            0
+        Web [WEB]               0      3        0         0      0           3         0      0        0         0            0
+      Operations [OPS]          0      1        0         0      0           0         0      0        1         1            0
+        Help Desk [HELP]        0      1        0         0      0           0         1      0        0         0            0
+
+    Retention of those who started from 2025-01-01 to 2026-12-31, as of 2026-12-31
+
+                                      Left in  Still here  Still here   Still here  Still here
+    Unit                  Started  first year  at 30 days  at 90 days  at 6 months   at 1 year
+    Whole organization          4           3    4/4 100%    1/2  50%     1/2  50%    1/2  50%
+      Engineering [ENG]         3           3    3/3 100%    0/1   0%     0/1   0%    0/1   0%
+        Web [WEB]               3           3    3/3 100%    0/1   0%     0/1   0%    0/1   0%
+      Operations [OPS]          1           0    1/1 100%    1/1 100%     1/1 100%    1/1 100%
+        Help Desk [HELP]        1           0    1/1 100%    1/1 100%     1/1 100%    1/1 100%
+
+    Starters count for the unit that hired them, and only at milestones they've had time to reach.
+    Planned ends and layoffs are left out of the milestones that they cut short.
+
+    Why people left from 2025-01-01 to 2026-12-31
+
+    Unit                 Departures  Resigned  Dismissed  Unknown  Planned  Layoff
+    Whole organization            3         1          0        0        2       0
+      Engineering [ENG]           3         1          0        0        2       0
+        Web [WEB]                 3         1          0        0        2       0
+
+    Why those who started from 2025-01-01 to 2026-12-31 left in their first year
+
+    Unit                 Left  Resigned  Dismissed  Unknown  Planned  Layoff  Top reason
+    Whole organization      3         1          0        0        2       0  Better pay (1)
+      Engineering [ENG]     3         1          0        0        2       0  Better pay (1)
+        Web [WEB]           3         1          0        0        2       0  Better pay (1)
+    """
+  files = Files { chart: two_teams, jobs: jobs_file, reasons: list }
+  expect files.run("--max-gap 30") == prints(expected)
 }
