@@ -7,17 +7,9 @@ import ./days { Day }
 import ./employment { Cause, Conversion, Employment, Move }
 import ./input { Problem }
 import ./jobs { Job, Spell }
-import ./leaving { Leaving, Reasons }
 
-// Leaves out whatever comes after `as_of`. It reports every spell's first conflict with the chart,
-// and every mistake in its leaving reasons, even one that's still to come.
-pub fn employments(
-  spells: [Spell],
-  org: Chart,
-  as_of: Day,
-  reasons: Reasons? = none,
-  max_gap: Size = 0,
-) -> List<Employment> {
+// Leaves out whatever comes after `as_of`. It reports every spell's first conflict with the chart.
+pub fn employments(spells: [Spell], org: Chart, as_of: Day) -> List<Employment> {
   proved require jobs.are_in_sequence(spells)
 
   // Whatever the chart does, the hires and departures are exactly those in the job records.
@@ -48,25 +40,8 @@ pub fn employments(
     }
   }
 
-  // A wrong reason is never accepted, whatever its date.
-  claim if succeeds and reasons is some(list) {
-    every spell in spells { has_fitting_reason(spell, list) }
-  }
-
-  // A job that someone is said to have left is never taken to go on.
-  claim if succeeds and reasons is some(list) {
-    every spell in spells { ends_where_left(spell, list) }
-  }
-
-  // Each departure's kind comes from the last job of its own spell, or else from a closure.
-  claim if succeeds and reasons is some(list) {
-    every person in result {
-      any spell in spells { is_explained_by(person, spell, org, list, max_gap) }
-    }
-  }
-
-  // Without the list, no departure is excused.
-  claim if succeeds and reasons is none {
+  // No departure is excused here, since that takes a list of reasons.
+  claim if succeeds {
     every person in result { person.why_left.kind == :unknown }
   }
 
@@ -92,23 +67,13 @@ pub fn employments(
       every each in spells[..at] { starts_in_open_units(each, org, as_of) }
     }
 
-    if reasons is some(list) { problems.append(missing_ends(spell, list)) }
-    stated = stated_leaving(spell, reasons) catch problem {
-      problems.push(problem)
-      none
-    }
-
     if spell.first().start > as_of { continue }
-    var each = follow(spell, org, as_of) catch problem {
+    person = follow(spell, org, as_of) catch problem {
       problems.push(problem)
       continue
     }
 
-    if reasons is not none and each.departure is some(day) {
-      each.why_left = stated else implied_leaving(org, each.last_place(), day, max_gap)
-    }
-
-    classified.push(each)
+    classified.push(person)
   }
 
   input.reject_if_any(problems)
@@ -118,44 +83,6 @@ pub fn employments(
 // Returns the day after the last one worked, if that day has come.
 fn departure_by(spell: Spell, as_of: Day) -> Day? {
   if spell.end() is some(end) and end < as_of { end + 1 } else { none }
-}
-
-// A job with no end lasts until the next, so a forgotten end on any job would hide a departure.
-fn missing_ends(spell: Spell, reasons: Reasons) -> List<Problem> {
-  claim result.is_empty() == ends_where_left(spell, reasons)
-
-  var problems = List<Problem>()
-  for job in spell.jobs {
-    if job.end is none and not job.reason.is_empty() and reasons.find(job.reason) is some(id) {
-      problems.push(Problem {
-        line: job.line,
-        message: "the job has the leaving reason '{reasons.listed[id].wording}', but no end",
-      })
-    }
-  }
-
-  problems
-}
-
-// Only a spell's last job can explain a departure, since nobody departs from the others.
-fn stated_leaving(spell: Spell, reasons: Reasons?) -> Leaving? {
-  list = try reasons
-  job = spell.last()
-  if job.reason.is_empty() or job.end is none { return none }
-  id = list.find(job.reason) else fail Problem {
-    line: job.line,
-    message: "the reason '{job.reason}' isn't in the list of reasons",
-  }
-
-  Leaving { kind: list.listed[id].kind, reason: id }
-}
-
-// Explains a departure that has no reason on record. A closure after today isn't in the chart yet.
-fn implied_leaving(org: Chart, from: PlaceId, day: Day, max_gap: Size) -> Leaving {
-  unit = org.units[org.places[from].unit]
-  is_closing =
-    unit.ending is some(ending) and 0 <= ending.day - day <= max_gap and ending.value is :closed
-  Leaving { kind: if is_closing { :layoff } else { :unknown } }
 }
 
 fn follow(spell: Spell, org: Chart, as_of: Day) -> Employment {

@@ -66,40 +66,3 @@ spec fn has_jobs_for_transfers(moves: [Move], spell: Spell, org: Chart) -> Bool 
     }
   }
 }
-
-// Says whether any reason on the last job is listed just if that job has an end.
-spec fn has_fitting_reason(spell: Spell, reasons: Reasons) -> Bool {
-  job = spell.jobs[spell.jobs.size - 1]
-  job.reason.is_empty() or (reasons.find(job.reason) is none) == (job.end is none)
-}
-
-// Says whether every job that has a listed reason has an end.
-spec fn ends_where_left(spell: Spell, reasons: Reasons) -> Bool {
-  every job in spell.jobs {
-    job.reason.is_empty() or reasons.find(job.reason) is none or job.end is not none
-  }
-}
-
-// Says whether this is the person's spell, and their departure has the kind and reason that it
-// calls for.
-spec fn is_explained_by(
-  person: Employment,
-  spell: Spell,
-  org: Chart,
-  reasons: Reasons,
-  max_gap: Size,
-) -> Bool {
-  if person.employee != spell.first().employee or person.start != spell.first().start {
-    return false
-  }
-
-  gone = person.departure else return true
-  Leaving { kind, reason } = person.why_left
-  wording = spell.jobs[spell.jobs.size - 1].reason
-  if wording.is_empty() {
-    is_closing = org.closes_between(person.last_place(), gone, gone + max_gap)
-    reason is none and kind == if is_closing { :layoff } else { :unknown }
-  } else {
-    reason is some(id) and reasons.find(wording) == id and reasons.listed.get(Int(id))?.kind == kind
-  }
-}

@@ -9,10 +9,12 @@ pub data Problem { line: Int, message: Text }
 // The failure for a file that can't be used. Its problems are in the order of their lines.
 pub data Rejected { problems: List<Problem> }
 
+pub fn Rejected.new(problems: [Problem]) -> Rejected {
+  Rejected { problems: problems.sorted_by(each => each.line) }
+}
+
 pub fn reject_if_any(problems: [Problem]) {
-  if not problems.is_empty() {
-    fail Rejected { problems: problems.sorted_by(each => each.line) }
-  }
+  if not problems.is_empty() { fail Rejected(problems) }
 }
 
 pub type Row { reader: read csv.Reader, header: [Text] }

@@ -8,6 +8,7 @@ import ./changes
 import ./chart
 import ./classify
 import ./days { Day, Period }
+import ./departures
 import ./edits
 import ./input { Problem, Rejected }
 import ./jobs
@@ -88,10 +89,10 @@ fn run(options: Options) {
     options.jobs_file,
     () => jobs.read_spells(jobs_text, options.max_gap, has_reasons: reasons is not none),
   )
-  staff = blaming(
-    options.jobs_file,
-    () => classify.employments(spells, org, as_of, reasons, options.max_gap),
-  )
+  staff = blaming(options.jobs_file, () => match reasons {
+    some(list) => departures.explained_employments(spells, org, as_of, list, options.max_gap)
+    none => classify.employments(spells, org, as_of)
+  })
 
   output = if options.changes {
     changes.as_text(org, all_edits, staff, period, reasons)

@@ -2,6 +2,7 @@
 import ./chart { Chart }
 import ./classify
 import ./days { Day, Period }
+import ./departures
 import ./edits
 import ./employment { Employment }
 import ./input { Rejected }
@@ -86,13 +87,8 @@ pub fn staff_of(
 // These rows end with a reason.
 pub fn staff_with_reasons(org: Chart, rows: Str, max_gap: Size = 0) -> List<Employment> {
   spells = jobs.read_spells("{jobs_header_with_reason}{rows}", max_gap, has_reasons: true)
-  classify.employments(
-    spells,
-    org,
-    day("2026-12-31"),
-    leaving.read_reasons(sample_reasons),
-    max_gap,
-  )
+  list = leaving.read_reasons(sample_reasons)
+  departures.explained_employments(spells, org, day("2026-12-31"), list, max_gap)
 }
 
 pub fn year_2025() -> Period { Period { from: day("2025-01-01"), to: day("2025-12-31") } }
