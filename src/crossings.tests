@@ -6,7 +6,7 @@ import ./days { Period }
 import ./headcount { Headcount }
 import ./samples { chart_with, day, staff_of }
 import ./together
-import ./views { View, together_row }
+import ./views { View }
 
 const eve = "2025-05-31"
 const today = "2025-06-01"
@@ -172,12 +172,11 @@ fn moves_on(figures: Headcount, row: Int) -> (Int, Int, Int, Int, Int) {
 fn judge_together(org: Chart, listed: [Text]) {
   period = Period { from: day(today), to: day(today) }
   view = views.chart_of_the_time(org, period)
-  gathered = together.gather(listed, org, view)
   for from in codes.filter(code => line_of(org, code, eve) != []) {
     for to in codes.filter(code => line_of(org, code, today) != []) {
       staff = staff_of(org, "ann,{from},staff,{eve},\nann,{to},staff,{today},")
-      direct = together.without_detours(staff[0], gathered)
-      counted = moves_on(headcount.count([direct], gathered, period), together_row)
+      total = together.count(listed, org, staff, view, period, period.to, reasons: none)
+      counted = moves_on(total.report.movements, total.row)
       (transfers_in, reorganized_in, transfers_out, reorganized_out, within) = counted
 
       was_in = line_of(org, from, eve).any(code => listed.has(code))

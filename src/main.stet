@@ -102,13 +102,13 @@ fn run(options: Options) {
       :then => views.chart_of_the_time(org, period)
     }
 
-    subtotal = codes.map(listed => {
-      gathered = together.gather(listed, org, view) catch e { fail wrong_option(e) }
-      direct = staff.map(person => together.without_detours(person, gathered))
-      Report(direct, gathered, period, as_of, reasons)
+    together_row = codes.map(listed => {
+      together.count(listed, org, staff, view, period, as_of, reasons) catch e {
+        fail wrong_option(e)
+      }
     })
 
-    Report(staff, view, period, as_of, reasons).as_text(subtotal)
+    Report(staff, view, period, as_of, reasons).as_text(together_row)
   }
 
   io.with_stdout(print => print(output)) catch e { fail Failure.output_lost("{e}") }

@@ -6,14 +6,15 @@ import ./employment { Employment }
 import ./headcount { Headcount, departs_from }
 import ./leaving { Kind, Reasons }
 import ./retention { Milestone, Outcome, has_totals, is_starter, left_before }
+import ./together { TogetherRow }
 import ./tree { Leader, Tally }
-import ./views { View, together_row }
+import ./views { View }
 
 pub type Report {
   view: View,
   period: Period,
   today: Day,
-  movements: Headcount,
+  pub readonly movements: Headcount,
   early_departures: Tally,
   outcomes: List<Outcome>,    // One for each milestone.
   explanation: Explanation?,  // It's none without --reasons.
@@ -190,8 +191,7 @@ fn Report.shown_rows(self) -> List<(Int, Int)> {
   ordered.filter(((row, _)) => row == tree.root or @movements.has_anyone(row))
 }
 
-// `together` is the same report on a view that has gathered some units. Their row ends each table.
-pub fn Report.as_text(self, together: Report?) -> Text {
+pub fn Report.as_text(self, together: TogetherRow?) -> Text {
   span = "from {days.show(@period.from)} to {days.show(@period.to)}"
   text = [
     "Headcount {span}, under {@view.title}\n",
@@ -211,7 +211,7 @@ pub fn Report.as_text(self, together: Report?) -> Text {
     ].join("\n")
 }
 
-fn Report.headcount_table(self, together: Report?) -> Text {
+fn Report.headcount_table(self, together: TogetherRow?) -> Text {
   headings: List<List<Text>> = [
     line("", Column.all.map(column => copy column.upper)),
     line("Unit", Column.all.map(column => copy column.lower)),
@@ -219,7 +219,7 @@ fn Report.headcount_table(self, together: Report?) -> Text {
   align(headings + @body(together, headcount_cells, _ => true))
 }
 
-fn Report.retention_table(self, together: Report?) -> Text {
+fn Report.retention_table(self, together: TogetherRow?) -> Text {
   headings: List<List<Text>> = [
     line("", ["", "Left in"]) + Milestone.all.map(_ => copy "Still here"),
     line("Unit", ["Started", "first year"]) + Milestone.all.map(each => "at {each.title}"),
@@ -227,12 +227,12 @@ fn Report.retention_table(self, together: Report?) -> Text {
   align(headings + @body(together, retention_cells, row => @started(row) > 0))
 }
 
-fn Report.departures_table(self, together: Report?) -> Text {
+fn Report.departures_table(self, together: TogetherRow?) -> Text {
   body = @body(together, departure_cells, row => @movements.departures.at(row) > 0)
   align([kind_headings("Departures")] + body)
 }
 
-fn Report.early_departures_table(self, together: Report?) -> Text {
+fn Report.early_departures_table(self, together: TogetherRow?) -> Text {
   body = @body(together, early_departure_cells, row => @early_departures.at(row) > 0)
   align([kind_headings("Left") + ["Top reason"]] + body, last: :left)
 }
@@ -240,7 +240,7 @@ fn Report.early_departures_table(self, together: Report?) -> Text {
 // Returns the lines below a table's headings.
 fn Report.body(
   self,
-  together: Report?,
+  together: TogetherRow?,
   cells: fn(Report, Int) -> List<Text>,
   is_wanted: fn(Int) -> Bool,
 ) -> List<List<Text>> {
@@ -251,9 +251,7 @@ fn Report.body(
     }
   }
 
-  if together is some(other) {
-    lines.push(line(other.caption(together_row, 0), cells(other, together_row)))
-  }
+  if together is some(last) { lines.push(line(last.caption, cells(last.report, last.row))) }
 
   lines
 }

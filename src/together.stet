@@ -1,8 +1,13 @@
-// The units that --together lists, which are totaled in one more row.
+// The Together row, which totals the units that --together lists. They're put below one more unit,
+// in a view of their own, and that unit is then counted like any other.
 import unicode
 import ./chart { Chart, PlaceId, UnitId }
+import ./days { Day, Period }
 import ./employment { Employment }
-import ./views { Label, View, together_row }
+import ./leaving { Reasons }
+import ./report { Report }
+import ./tree { Tree, root }
+import ./views { Label, View }
 
 pub data WrongCode { message: Text }
 
@@ -17,12 +22,47 @@ pub fn read_codes(text: Str) -> List<Text> {
   codes.keys()
 }
 
-// Returns the view in which the row is counted.
-pub fn gather(codes: [Text], org: Chart, view: View) -> View {
+// The report's other rows aren't meant to be shown.
+pub data TogetherRow { caption: Text, report: Report, row: Int }
+
+// Counts the units with these codes, and all that's below them in the view, as one.
+pub fn count(
+  codes: [Text],
+  org: Chart,
+  staff: [Employment],
+  view: View,
+  period: Period,
+  today: Day,
+  reasons: Reasons?,
+) -> TogetherRow {
+  together = TogetherView(codes, org, view)
+  direct = staff.map(person => without_detours(person, together))
+  TogetherRow {
+    caption: "Together [{codes.join(", ")}]",
+    report: Report(direct, together.view, period, today, reasons),
+    row: together_row,
+  }
+}
+
+// A view in which `together_row` holds the listed units. In any other, that's an ordinary row.
+type TogetherView { view: View }
+
+// It comes straight after the root, since a row has to be ahead of those below it.
+const together_row = 1
+
+spec fn TogetherView.holds(self, place: PlaceId) -> Bool { @view.holds(together_row, place) }
+
+fn TogetherView.includes(self, place: PlaceId) -> Bool {
+  claim result == @holds(place)
+
+  @view.tree.common_row(together_row, @view.row_of(place)) == together_row
+}
+
+fn TogetherView.new(codes: [Text], org: Chart, view: View) -> TogetherView {
   // The row holds just the places that a listed unit does, whatever the order of the codes.
   claim if succeeds {
     every place: PlaceId {
-      result.holds(together_row, place)
+      result.holds(place)
         == any code in codes { org.find(code) is some(id) and view.counts_in(id, place) }
     }
   }
@@ -30,7 +70,7 @@ pub fn gather(codes: [Text], org: Chart, view: View) -> View {
   claim succeeds == every code in codes { org.find(code) is some(id) and view.has_row_for(id) }
 
   listed = codes.map(code => find_unit(code, org, view))
-  view.gathering(listed, Label { name: "Together", code: codes.join(", ") })
+  put_together(view, listed)
 }
 
 fn find_unit(code: Str, org: Chart, view: View) -> UnitId {
@@ -46,10 +86,55 @@ fn find_unit(code: Str, org: Chart, view: View) -> UnitId {
   id
 }
 
+// The listed units keep the rows below them, listed or not, since those decide whether a transfer
+// counts as a reorganization.
+fn put_together(view: View, listed: [UnitId]) -> TogetherView {
+  claim every place: PlaceId {
+    result.holds(place) == any id in listed { view.counts_in(id, place) }
+  }
+
+  var rows_tree = Tree.new(), is_inside: List<Bool> = [false]
+  _ = rows_tree.add_row(root)
+  for row in 1..view.tree.size() {
+    invariant rows_tree.size() == row + 1 and is_inside.size == row
+    invariant every done in 0..row {
+      is_inside[done] == is_in_any(view, listed, done)
+        and is_inside[done] == rows_tree.holds(together_row, renumbered(done))
+    }
+
+    parent = view.tree.parents[row]
+    is_listed = view.subjects[row] is :unit(id) and listed.has(id)
+    is_topmost = is_listed and not is_inside[parent]
+    _ = rows_tree.add_row(if is_topmost { together_row } else { renumbered(parent) })
+    is_inside.push(is_listed or is_inside[parent])
+  }
+
+  var labels = view.labels, subjects = view.subjects
+  labels.insert(together_row, Label { name: "Together" })
+  subjects.insert(together_row, :together)
+  rows = view.rows.map(row => renumbered(row))
+  TogetherView { view: View(view.title, rows_tree, labels, subjects, rows) }
+}
+
+// Makes room for `together_row`.
+fn renumbered(row: Int) -> Int {
+  if row < together_row { row } else { row + 1 }
+}
+
+spec fn is_in_any(view: View, listed: [UnitId], inner: Int) -> Bool {
+  any row in 0..view.subjects.size {
+    is_row_of_any(view, listed, row) and view.tree.holds(row, inner)
+  }
+}
+
+spec fn is_row_of_any(view: View, listed: [UnitId], row: Int) -> Bool {
+  view.subjects.get(row) is some(:unit(id)) and listed.has(id)
+}
+
 // A transfer on the day of a reorganization may be two moves. The stop between them is inside every
 // unit that holds both ends, but if those are in different listed units, it may be outside them
 // all. So that the row doesn't lose and regain the person, the first move then goes all the way.
-pub fn without_detours(person: Employment, gathered: View) -> Employment {
+pub fn without_detours(person: Employment, together: TogetherView) -> Employment {
   // Only a stop within a day changes, so the person ends each day where they really were.
   claim identical(result, Employment { ..person, moves: result.moves })
   claim result.moves.size == person.moves.size
@@ -62,8 +147,8 @@ pub fn without_detours(person: Employment, gathered: View) -> Employment {
   // A stop is moved just if the row holds the places on both sides of it, and it's moved into the
   // row.
   claim every at, move in person.moves {
-    if is_passing_stop(person, gathered, at) {
-      gathered.holds(together_row, result.moves[at].to)
+    if is_passing_stop(person, together, at) {
+      together.holds(result.moves[at].to)
     } else {
       result.moves[at] == move
     }
@@ -73,8 +158,8 @@ pub fn without_detours(person: Employment, gathered: View) -> Employment {
   for at in 1..person.moves.size {
     second = person.moves[at]
     if person.moves[at - 1].day == second.day
-        and gathered.is_together(person.place_after(at - 1))
-        and gathered.is_together(second.to) {
+        and together.includes(person.place_after(at - 1))
+        and together.includes(second.to) {
       moves[at - 1].to = second.to
     }
   }
@@ -82,9 +167,9 @@ pub fn without_detours(person: Employment, gathered: View) -> Employment {
   Employment { ..person, moves }
 }
 
-spec fn is_passing_stop(person: Employment, gathered: View, at: Int) -> Bool {
+spec fn is_passing_stop(person: Employment, together: TogetherView, at: Int) -> Bool {
   0 <= at < person.moves.size - 1
     and person.moves[at].day == person.moves[at + 1].day
-    and gathered.holds(together_row, person.place_after(at))
-    and gathered.holds(together_row, person.moves[at + 1].to)
+    and together.holds(person.place_after(at))
+    and together.holds(person.moves[at + 1].to)
 }

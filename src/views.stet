@@ -3,40 +3,38 @@ import ./chart { Chart, PlaceId, Unit, UnitId }
 import ./days { Day, Period }
 import ./tree { Tree, holding_is_transitive, outside, root }
 
-pub data Label { code: Text, name: Text, notes: List<Text> = [] }
+// The code is empty unless the row is a unit's.
+pub data Label { code: Text = "", name: Text, notes: List<Text> = [] }
 
-// What a row stands for.
-type Subject = everyone | together | unit(UnitId)
-
-// In a view that `View.gathering` made, this row holds the listed units.
-pub const together_row = 1
+// What a row stands for. The whole organization and the Together row are counted just like a unit.
+pub type Subject = everyone | together | unit(UnitId)
 
 pub type View {
   pub readonly title: Text,
   pub readonly tree: Tree,
   pub readonly labels: List<Label>,
-  units: List<Subject>,  // The unit for each row.
-  rows: List<Int>,       // The row for each place.
-  has_one_row_per_unit: Bool,
+  pub readonly subjects: List<Subject>,  // What each row stands for.
+  pub readonly rows: List<Int>,          // The row for each place.
+  has_one_row_per_subject: Bool,
 }
-  where units.size == tree.size()
-    and units.first() == :everyone
+  where subjects.size == tree.size()
+    and subjects.first() == :everyone
     and every row in rows { root <= row < tree.size() }
-  claim if @has_one_row_per_unit {
-    every j in 0..@units.size {
-      every i in 0..j { @units[i] != @units[j] }
+  claim if @has_one_row_per_subject {
+    every j in 0..@subjects.size {
+      every i in 0..j { @subjects[i] != @subjects[j] }
     }
   }
 
-fn View.new(
+pub fn View.new(
   title: Str,
   take rows_tree: Tree,
   take labels: List<Label>,
-  take units: List<Subject>,
+  take subjects: List<Subject>,
   take rows: List<Int>,
 ) -> View {
-  has_one_row_per_unit = Set.of(units).size == units.size
-  View { title, tree: rows_tree, labels, units, rows, has_one_row_per_unit }
+  has_one_row_per_subject = Set.of(subjects).size == subjects.size
+  View { title, tree: rows_tree, labels, subjects, rows, has_one_row_per_subject }
 }
 
 spec fn View.row_for(self, place: PlaceId) -> Int { @rows.get(Int(place)) else root }
@@ -50,11 +48,11 @@ pub spec fn View.holds(self, row: Int, place: PlaceId) -> Bool {
 
 // Says whether someone in this place is counted in this row, or in another row of the same unit.
 pub spec fn View.unit_holds(self, row: Int, place: PlaceId) -> Bool {
-  0 <= row < @units.size and @is_in_unit(@row_for(place), @units[row])
+  0 <= row < @subjects.size and @is_in(@row_for(place), @subjects[row])
 }
 
-spec fn View.is_in_unit(self, inner: Int, unit: Subject) -> Bool {
-  any row in 0..@units.size { @units[row] == unit and @tree.holds(row, inner) }
+spec fn View.is_in(self, inner: Int, subject: Subject) -> Bool {
+  any row in 0..@subjects.size { @subjects[row] == subject and @tree.holds(row, inner) }
 }
 
 pub fn View.row_of(self, place: PlaceId) -> Int {
@@ -66,7 +64,7 @@ pub fn View.row_of(self, place: PlaceId) -> Int {
 // Says whether this is the row that holds `here` for a unit that holds `there` too, or is above
 // one.
 pub spec fn View.is_shared(self, row: Int, here: PlaceId, there: PlaceId) -> Bool {
-  any inner in 0..@units.size {
+  any inner in 0..@subjects.size {
     @tree.holds(row, inner) and @holds(inner, here) and @unit_holds(inner, there)
   }
 }
@@ -80,15 +78,15 @@ pub fn View.lowest_shared_row(self, here: PlaceId, there: PlaceId) -> Int {
   }
 
   // This is the same row that the search finds, and it's much quicker in a deep chart.
-  if @has_one_row_per_unit {
+  if @has_one_row_per_subject {
     common = @tree.common_row(@row_of(here), @row_of(there))
     proof holding_is_transitive(@tree, common)
     return common
   }
 
-  others = @units_holding(there)
+  others = @subjects_holding(there)
   var lowest = @row_of(here)
-  while not others.has(@units[lowest]) {
+  while not others.has(@subjects[lowest]) {
     invariant every row: Int {
       if @tree.holds(row, lowest) { @holds(row, here) }
     }
@@ -104,16 +102,16 @@ pub fn View.lowest_shared_row(self, here: PlaceId, there: PlaceId) -> Int {
   lowest
 }
 
-fn View.units_holding(self, place: PlaceId) -> List<Subject> {
-  claim every row, unit in @units { result.has(unit) == @unit_holds(row, place) }
+fn View.subjects_holding(self, place: PlaceId) -> List<Subject> {
+  claim every row, subject in @subjects { result.has(subject) == @unit_holds(row, place) }
 
   var found = List<Subject>(), above = @row_of(place)
   while above != outside {
-    invariant every unit: Subject {
-      (found.has(unit) or @is_in_unit(above, unit)) == @is_in_unit(@row_for(place), unit)
+    invariant every subject: Subject {
+      (found.has(subject) or @is_in(above, subject)) == @is_in(@row_for(place), subject)
     }
 
-    found.push(@units[above])
+    found.push(@subjects[above])
     above = @tree.parents[above]
   }
 
@@ -121,72 +119,23 @@ fn View.units_holding(self, place: PlaceId) -> List<Subject> {
 }
 
 // It's false for a unit that's counted as part of another.
-pub fn View.has_row_for(self, unit: UnitId) -> Bool { @units.has(:unit(unit)) }
+pub fn View.has_row_for(self, unit: UnitId) -> Bool { @subjects.has(:unit(unit)) }
 
 // Says whether someone in this place is counted in any of the unit's rows.
 pub spec fn View.counts_in(self, unit: UnitId, place: PlaceId) -> Bool {
-  @is_in_unit(@row_for(place), :unit(unit))
+  @is_in(@row_for(place), :unit(unit))
 }
 
-spec fn View.is_in_any(self, listed: [UnitId], inner: Int) -> Bool {
-  any row in 0..@units.size { @is_listed(listed, row) and @tree.holds(row, inner) }
-}
-
-spec fn View.is_listed(self, listed: [UnitId], row: Int) -> Bool {
-  @units.get(row) is some(:unit(id)) and listed.has(id)
-}
-
-// Returns a view in which the listed units sit in one more unit, at `together_row`, which can then
-// be counted like any other. They keep the rows below them, listed or not, since those decide
-// whether a transfer counts as a reorganization.
-pub fn View.gathering(self, listed: [UnitId], take label: Label) -> View {
-  claim every place: PlaceId {
-    result.holds(together_row, place) == any id in listed { @counts_in(id, place) }
-  }
-
-  var rows_tree = Tree.new(), is_gathered: List<Bool> = [false]
-  _ = rows_tree.add_row(root)
-  for row in 1..@tree.size() {
-    invariant rows_tree.size() == row + 1 and is_gathered.size == row
-    invariant every done in 0..row {
-      is_gathered[done] == @is_in_any(listed, done)
-        and is_gathered[done] == rows_tree.holds(together_row, renumbered(done))
-    }
-
-    parent = @tree.parents[row]
-    is_listed = @units[row] is :unit(id) and listed.has(id)
-    is_topmost = is_listed and not is_gathered[parent]
-    _ = rows_tree.add_row(if is_topmost { together_row } else { renumbered(parent) })
-    is_gathered.push(is_listed or is_gathered[parent])
-  }
-
-  var labels = @labels, units = @units
-  labels.insert(together_row, label)
-  units.insert(together_row, :together)
-  View(@title, rows_tree, labels, units, @rows.map(row => renumbered(row)))
-}
-
-pub fn View.is_together(self, place: PlaceId) -> Bool {
-  claim result == @holds(together_row, place)
-
-  @tree.common_row(together_row, @row_of(place)) == together_row
-}
-
-// Makes room for `together_row`.
-fn renumbered(row: Int) -> Int {
-  if row < together_row { row } else { row + 1 }
-}
-
-fn whole_organization() -> Label { Label { code: "", name: "Whole organization" } }
+fn whole_organization() -> Label { Label { name: "Whole organization" } }
 
 // Each place has its own row. So a team that moved is shown under each of its parents, for the time
 // that it spent there, and every parent's figures follow from the rows below it.
 pub fn chart_of_the_time(org: Chart, period: Period) -> View {
-  var rows_tree = Tree.new(), units: List<Subject> = [:everyone], rows = List<Int>()
+  var rows_tree = Tree.new(), subjects: List<Subject> = [:everyone], rows = List<Int>()
   for place in org.places {
     parent = if place.parent is some(above) { rows[Int(above)] } else { root }
     rows.push(rows_tree.add_row(parent))
-    units.push(:unit(place.unit))
+    subjects.push(:unit(place.unit))
   }
 
   // A place that comes after the period has nobody in it, so its label is never shown.
@@ -203,7 +152,7 @@ pub fn chart_of_the_time(org: Chart, period: Period) -> View {
     }
   }
 
-  View("the chart of the time", rows_tree, labels, units, rows)
+  View("the chart of the time", rows_tree, labels, subjects, rows)
 }
 
 // Names a unit as it was last known in a place, which it left on `vacated`.
@@ -224,7 +173,7 @@ fn label_of_the_time(unit: Unit, vacated: Day?, period: Period) -> Label {
 // already left belong to none of them. It keeps its own row, and so does a unit that was closed.
 pub fn todays_chart(org: Chart, today: Day) -> View {
   var rows_tree = Tree.new(), labels: List<Label> = [whole_organization()]
-  var units: List<Subject> = [:everyone], unit_rows = Map<UnitId, Int>()
+  var subjects: List<Subject> = [:everyone], unit_rows = Map<UnitId, Int>()
   for id in parents_and_successors_first(org, today) {
     unit = org.units[id]
     successors = unit.successors().map(successor => unit_rows[successor])
@@ -238,11 +187,11 @@ pub fn todays_chart(org: Chart, today: Day) -> View {
     for row in successors { parent = rows_tree.common_row(parent, row) }
     unit_rows[id] = rows_tree.add_row(parent)
     labels.push(todays_label(unit, today))
-    units.push(:unit(id))
+    subjects.push(:unit(id))
   }
 
   rows = org.places.map(place => unit_rows[place.unit])
-  View("the chart of {days.show(today)}", rows_tree, labels, units, rows)
+  View("the chart of {days.show(today)}", rows_tree, labels, subjects, rows)
 }
 
 // A successor outlives the unit that it succeeds, and a parent lasts at least as long as its child.

@@ -1,16 +1,16 @@
 import ./samples { chart_with, day, year_2025 }
 
 // Lists the rows below the root, with a dash for each level.
-fn View.outline(self) -> List<Text> {
-  @tree.in_reading_order(row => @labels[row].name)[1..].map(((row, depth)) => {
-    label = @labels[row]
+pub fn outline_of(view: View) -> List<Text> {
+  view.tree.in_reading_order(row => view.labels[row].name)[1..].map(((row, depth)) => {
+    label = view.labels[row]
     "{"-".repeat(depth - 1)}{([label.name] + label.notes).join(", ")}"
   })
 }
 
 test "the chart of the time shows a team under each parent that it had" {
   org = chart_with("2025-06-01,move,WEB,,OPS,\n2025-07-01,rename,WEB,Online,,")
-  expect chart_of_the_time(org, year_2025()).outline() == [
+  expect outline_of(chart_of_the_time(org, year_2025())) == [
     "Engineering",
     "-Apps",
     "-Web, until 2025-05-31",
@@ -22,19 +22,19 @@ test "the chart of the time shows a team under each parent that it had" {
 
 test "the chart of the time keeps units that ended, and knows no later names" {
   org = chart_with("2025-06-01,merge,WEB,,,APP\n2026-01-01,rename,APP,Digital,,")
-  expect chart_of_the_time(org, year_2025()).outline()
+  expect outline_of(chart_of_the_time(org, year_2025()))
     == ["Engineering", "-Apps", "-Web, until 2025-05-31", "Operations", "-Help Desk"]
 }
 
 test "a team that ends on the day its parent moves back isn't shown as having returned" {
   rows = "2025-03-01,move,ENG,,OPS,\n2025-09-01,move,ENG,,,\n2025-09-01,merge,WEB,,,OPS"
-  outline = chart_of_the_time(chart_with(rows), year_2025()).outline()
+  outline = outline_of(chart_of_the_time(chart_with(rows), year_2025()))
   expect outline.filter(line => line.contains("Web"))
     == ["-Web, until 2025-02-28", "--Web, until 2025-08-31"]
 }
 
 fn today_after(rows: Str) -> List<Text> {
-  todays_chart(chart_with(rows), day("2026-12-31")).outline()
+  outline_of(todays_chart(chart_with(rows), day("2026-12-31")))
 }
 
 // Returns the name of today's row for whoever was in WEB in 2024.
@@ -83,30 +83,6 @@ test "a closed unit stays below its last parent" {
   ]
   expect today_after("2025-06-01,close,HELP,,,\n2025-07-01,merge,OPS,,,ENG")
     == ["Engineering", "-Apps", "-Help Desk, closed 2025-06-01", "-Web"]
-}
-
-fn gathered(rows: Str, codes: [Str]) -> List<Text> {
-  org = chart_with(rows)
-  listed = codes.map(code => org.find(code) else panic("it's in the sample"))
-  label = Label { code: "", name: "Together" }
-  chart_of_the_time(org, year_2025()).gathering(listed, label).outline()
-}
-
-test "a listed unit is gathered from wherever it sat" {
-  expect gathered("2025-06-01,move,WEB,,OPS,", ["WEB", "HELP"]) == [
-    "Engineering",
-    "-Apps",
-    "Operations",
-    "Together",
-    "-Help Desk",
-    "-Web, until 2025-05-31",
-    "-Web",
-  ]
-}
-
-test "a gathered unit keeps the units below it, even those that are listed too" {
-  expect gathered("", ["WEB", "ENG"])
-    == ["Operations", "-Help Desk", "Together", "-Engineering", "--Apps", "--Web"]
 }
 
 test "a merged unit has a row only under the chart of the time" {
