@@ -186,38 +186,58 @@ fn Trail.start_job(edit self, org: Chart, job: Job) {
   day = job.start
   from = org.places[@place].unit
   to = org.open_unit(job.unit, day, job.line)
+  destination = org.units[to].place_on(day)
   if to == from or is_reassigned(org.units[from], to, day) {
-    @go(day, :reorganization, org.units[to].place_on(day))
+    @go(day, :reorganization, destination)
     return
   }
 
-  // If a unit above both teams moves on the same day, that part of the way is its doing, and
-  // mustn't count as a transfer out of it. So the transfer is made within the new chart, or else
-  // within the old one, provided that this takes the person on no detour. The old one comes first
-  // if such a unit has ended, and the new one would have the person transfer out of it.
-  destination = org.units[to].place_on(day)
-  with_old_team = org.units[from].place_on(day)
-  with_new_team = if org.units[to].opened < day {
-    org.units[to].place_on(day - 1)
-  } else {
-    destination
+  for route in routes_by_preference(org, org.units[from], org.units[to], day) {
+    if is_on_the_way(org, @place, route.stop, destination) {
+      @go(day, route.first_leg, route.stop)
+      @go(day, route.second_leg, destination)
+      return
+    }
   }
 
-  needs_old_chart = share_ended_unit(org, with_old_team, with_new_team, day)
-    and is_on_the_way(org, @place, with_new_team, destination)
-  if not needs_old_chart and is_on_the_way(org, @place, with_old_team, destination) {
-    @go(day, :reorganization, with_old_team)
-    @go(day, :transfer, destination)
-  } else if is_on_the_way(org, @place, with_new_team, destination) {
-    @go(day, :transfer, with_new_team)
-    @go(day, :reorganization, destination)
+  // Each route would be a detour, so the person goes straight from the old chart to the new.
+  @go(day, :transfer, destination)
+}
+
+// If a unit above both teams moves on the day of a transfer, that part of the way is its doing, and
+// mustn't count as a transfer out of it. So the way has two legs, one of which may go nowhere.
+data Route { first_leg: Cause, stop: PlaceId, second_leg: Cause }
+
+fn routes_by_preference(org: Chart, old_team: Unit, new_team: Unit, day: Day) -> List<Route> {
+  // The person moves with their old team, and transfers from there.
+  in_new_chart = Route {
+    first_leg: :reorganization,
+    stop: old_team.place_on(day),
+    second_leg: :transfer,
+  }
+
+  // A team that opens this day has no place in the old chart.
+  if new_team.opened == day { return [in_new_chart] }
+
+  // The person transfers to where their new team was the day before, and moves with it.
+  in_old_chart = Route {
+    first_leg: :transfer,
+    stop: new_team.place_on(day - 1),
+    second_leg: :reorganization,
+  }
+
+  // The new chart comes first, unless it would have the person transfer out of a unit that held
+  // both teams until it ended.
+  if share_ended_unit(org, in_new_chart.stop, in_old_chart.stop, day) {
+    [in_old_chart, in_new_chart]
   } else {
-    @go(day, :transfer, destination)
+    [in_new_chart, in_old_chart]
   }
 }
 
 // Says whether a stop is inside every unit that holds both ends, and none that holds neither.
 fn is_on_the_way(org: Chart, origin: PlaceId, stop: PlaceId, destination: PlaceId) -> Bool {
+  if stop == origin { return true }  // This is the usual case, on a day with no reorganization.
   before = org.lineage(origin)
   between = org.lineage(stop)
   after = org.lineage(destination)
