@@ -176,7 +176,7 @@ fn judge_together(org: Chart, listed: [Text]) {
     for to in codes.filter(code => line_of(org, code, today) != []) {
       staff = staff_of(org, "ann,{from},staff,{eve},\nann,{to},staff,{today},")
       total = together.count(listed, org, staff, view, period, period.to, reasons: none)
-      counted = moves_on(total.report.movements, total.row)
+      counted = moves_on(total.figures.movements, total.row)
       (transfers_in, reorganized_in, transfers_out, reorganized_out, within) = counted
 
       was_in = line_of(org, from, eve).any(code => listed.has(code))

@@ -10,10 +10,11 @@ import ./classify
 import ./days { Day, Period }
 import ./departures
 import ./edits
+import ./figures { Figures }
 import ./input { Problem, Rejected }
 import ./jobs
 import ./leaving { Reasons }
-import ./report { Report }
+import ./report
 import ./together { WrongCode }
 import ./views
 
@@ -108,7 +109,8 @@ fn run(options: Options) {
       }
     })
 
-    Report(staff, view, period, as_of, reasons).as_text(together_row)
+    counted = Figures(staff, view, period, as_of, reasons)
+    report.as_text(view, counted, together_row, period, as_of)
   }
 
   io.with_stdout(print => print(output)) catch e { fail Failure.output_lost("{e}") }

@@ -4,8 +4,8 @@ import unicode
 import ./chart { Chart, PlaceId, UnitId }
 import ./days { Day, Period }
 import ./employment { Employment }
+import ./figures { Figures }
 import ./leaving { Reasons }
-import ./report { Report }
 import ./tree { Tree, root }
 import ./views { Label, View }
 
@@ -22,8 +22,8 @@ pub fn read_codes(text: Str) -> List<Text> {
   codes.keys()
 }
 
-// The report's other rows aren't meant to be shown.
-pub data TogetherRow { caption: Text, report: Report, row: Int }
+// Of these figures, only those at `row` are meant to be shown.
+pub data TogetherRow { caption: Text, figures: Figures, row: Int }
 
 // Counts the units with these codes, and all that's below them in the view, as one.
 pub fn count(
@@ -39,7 +39,7 @@ pub fn count(
   direct = staff.map(person => without_detours(person, together))
   TogetherRow {
     caption: "Together [{codes.join(", ")}]",
-    report: Report(direct, together.view, period, today, reasons),
+    figures: Figures(direct, together.view, period, today, reasons),
     row: together_row,
   }
 }
