@@ -146,13 +146,13 @@ pub fn Chart.describe_ending(self, ending: Dated<Fate>) -> Text {
   "{action.describe()} on {days.show(ending.day)}"
 }
 
-// Applies the edits up to `as_of`. It stops at the first mistake, since later edits build on it.
-pub fn build(all_edits: [Edit], as_of: Day) -> Chart {
+// Applies the edits up to `today`. It stops at the first mistake, since later edits build on it.
+pub fn build(all_edits: [Edit], today: Day) -> Chart {
   require every at in 1..all_edits.size { all_edits[at - 1].day <= all_edits[at].day }
 
   var chart = Chart {}
   for same_day in all_edits.chunks_by(each => each.day) {
-    if same_day[0].day > as_of { break }
+    if same_day[0].day > today { break }
     chart.apply_day(same_day) catch problem { fail input.Rejected { problems: [problem] } }
   }
 
@@ -276,7 +276,7 @@ fn Chart.is_below_itself(self, id: UnitId) -> Bool {
   false
 }
 
-// A unit that ends today still moves with its ancestors, for the sake of anyone who transfers out.
+// A unit that ends this day still moves with its ancestors, for anyone who transfers out of it.
 fn Chart.update_places(edit self, take touched: List<UnitId>, day: Day) {
   var pending = touched
   while pending.pop() is some(id) {

@@ -48,7 +48,7 @@ test "the order of one day's edits doesn't matter" {
 }
 
 test "edits that are still to come are left out" {
-  chart = chart_with("2025-06-01,close,WEB,,,", as_of: "2025-05-31")
+  chart = chart_with("2025-06-01,close,WEB,,,", today: "2025-05-31")
   expect chart.units.all(unit => unit.ending is none)
 }
 

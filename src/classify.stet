@@ -8,17 +8,17 @@ import ./employment { Cause, Conversion, Employment, Move }
 import ./input { Problem }
 import ./jobs { Job, Spell }
 
-// Leaves out whatever comes after `as_of`. It reports every spell's first conflict with the chart.
-pub fn employments(spells: [Spell], org: Chart, as_of: Day) -> List<Employment> {
+// Leaves out whatever comes after `today`. It reports every spell's first conflict with the chart.
+pub fn employments(spells: [Spell], org: Chart, today: Day) -> List<Employment> {
   proved require jobs.are_in_sequence(spells)
 
   // Whatever the chart does, the hires and departures are exactly those in the job records.
-  claim if succeeds { has_same_dates(result, spells, as_of) }
+  claim if succeeds { has_same_dates(result, spells, today) }
 
   // Up to today, the people employed on a day are those with a spell that includes it.
   claim if succeeds {
     every day: Int {
-      if day <= as_of {
+      if day <= today {
         result.count(person => person.is_employed_on(day))
           == spells.count(spell => includes(spell, day))
       }
@@ -30,7 +30,7 @@ pub fn employments(spells: [Spell], org: Chart, as_of: Day) -> List<Employment> 
 
   // A job is never accepted in a unit that isn't open on its first day.
   claim if succeeds {
-    every spell in spells { starts_in_open_units(spell, org, as_of) }
+    every spell in spells { starts_in_open_units(spell, org, today) }
   }
 
   // The chart alone never makes a transfer or a conversion, or chooses where a hire goes.
@@ -47,16 +47,16 @@ pub fn employments(spells: [Spell], org: Chart, as_of: Day) -> List<Employment> 
 
   var classified = List<Employment>(), problems = List<Problem>()
   for at, spell in spells {
-    invariant if problems.is_empty() { has_same_dates(classified, spells[..at], as_of) }
+    invariant if problems.is_empty() { has_same_dates(classified, spells[..at], today) }
 
     // This is why nobody is counted twice: they have left before any later spell of theirs begins.
     invariant every person in classified {
-      every later in at..spells.size { is_gone_before(person, spells[later], as_of) }
+      every later in at..spells.size { is_gone_before(person, spells[later], today) }
     }
 
     invariant if problems.is_empty() {
       every day: Int {
-        if day <= as_of {
+        if day <= today {
           classified.count(person => person.is_employed_on(day))
             == spells[..at].count(each => includes(each, day))
         }
@@ -64,11 +64,11 @@ pub fn employments(spells: [Spell], org: Chart, as_of: Day) -> List<Employment> 
     }
 
     invariant if problems.is_empty() {
-      every each in spells[..at] { starts_in_open_units(each, org, as_of) }
+      every each in spells[..at] { starts_in_open_units(each, org, today) }
     }
 
-    if spell.first().start > as_of { continue }
-    person = follow(spell, org, as_of) catch problem {
+    if spell.first().start > today { continue }
+    person = follow(spell, org, today) catch problem {
       problems.push(problem)
       continue
     }
@@ -81,33 +81,33 @@ pub fn employments(spells: [Spell], org: Chart, as_of: Day) -> List<Employment> 
 }
 
 // Returns the day after the last one worked, if that day has come.
-fn departure_by(spell: Spell, as_of: Day) -> Day? {
-  if spell.end() is some(end) and end < as_of { end + 1 } else { none }
+fn departure_by(spell: Spell, today: Day) -> Day? {
+  if spell.end() is some(end) and end < today { end + 1 } else { none }
 }
 
-fn follow(spell: Spell, org: Chart, as_of: Day) -> Employment {
+fn follow(spell: Spell, org: Chart, today: Day) -> Employment {
   proved require spell.is_in_order()
   claim if succeeds {
     result.is_rehire == spell.is_rehire
       and result.start == spell.first().start
-      and result.departure == departure_by(spell, as_of)
+      and result.departure == departure_by(spell, today)
   }
 
-  claim if succeeds { starts_in_open_units(spell, org, as_of) }
+  claim if succeeds { starts_in_open_units(spell, org, today) }
   claim if succeeds { is_on_record(result, spell, org) }
 
   first = spell.first()
   unit = org.open_unit(first.unit, first.start, first.line)
   hired_into = org.units[unit].place_on(first.start)
-  departure = departure_by(spell, as_of)
+  departure = departure_by(spell, today)
 
   var trail = Trail { day: first.start, place: hired_into }, conversions = List<Conversion>()
   var current = first
   for job in spell.jobs[1..] {
     invariant has_jobs_for_transfers(trail.moves, spell, org)
 
-    trail.cross_gap(org, current, job, as_of)
-    if job.start > as_of { break }
+    trail.cross_gap(org, current, job, today)
+    if job.start > today { break }
     trail.follow_chart(org, current, job.start - 1)
     trail.start_job(org, job)
     if unicode.name_key(job.job_type) != unicode.name_key(current.job_type) {
@@ -121,7 +121,7 @@ fn follow(spell: Spell, org: Chart, as_of: Day) -> Employment {
     current = job
   }
 
-  trail.follow_chart(org, current, if departure is some(gone) { gone - 1 } else { as_of })
+  trail.follow_chart(org, current, if departure is some(gone) { gone - 1 } else { today })
   Employment {
     employee: first.employee,
     is_rehire: spell.is_rehire,
@@ -162,11 +162,11 @@ fn Trail.follow_chart(edit self, org: Chart, job: Job, through: Day) {
 
 // If the chart sends people to the next job's unit on a day between the two jobs, the person goes
 // there on that day.
-fn Trail.cross_gap(edit self, org: Chart, job: Job, next: Job, as_of: Day) {
+fn Trail.cross_gap(edit self, org: Chart, job: Job, next: Job, today: Day) {
   claim every move in @moves { move.cause == :reorganization or (old @moves).has(move) }
 
   var day = job.end else return
-  through = min(next.start - 1, as_of)
+  through = min(next.start - 1, today)
   if day >= through { return }
   to = org.find(next.unit) else return
   loop {

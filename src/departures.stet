@@ -12,7 +12,7 @@ import ./leaving { Leaving, Reasons }
 pub fn explained_employments(
   spells: [Spell],
   org: Chart,
-  as_of: Day,
+  today: Day,
   reasons: Reasons,
   max_gap: Size,
 ) -> List<Employment> {
@@ -20,7 +20,7 @@ pub fn explained_employments(
 
   // Reasons change nothing else, so all that's claimed of people's dates and moves still holds.
   claim if succeeds {
-    classify.employments(spells, org, as_of) returns unexplained
+    classify.employments(spells, org, today) returns unexplained
       and differ_only_in_why_left(result, unexplained)
   }
 
@@ -42,12 +42,12 @@ pub fn explained_employments(
   }
 
   mistakes = mistakes_in_reasons(spells, reasons)
-  var staff = classify.employments(spells, org, as_of) catch conflicts {
+  var staff = classify.employments(spells, org, today) catch conflicts {
     fail input.Rejected(mistakes + conflicts.problems)
   }
 
   input.reject_if_any(mistakes)
-  wordings = last_reasons(spells, as_of)
+  wordings = last_reasons(spells, today)
   explain_each(edit staff, wordings, org, reasons, max_gap)
   staff
 }
@@ -96,13 +96,13 @@ fn unlisted_reason(spell: Spell, reasons: Reasons) -> Problem? {
 }
 
 // Lists the reason on the last job of each spell that has begun, and so has an employment.
-fn last_reasons(spells: [Spell], as_of: Day) -> List<Str> {
+fn last_reasons(spells: [Spell], today: Day) -> List<Str> {
   claim result
-    == spells.filter(spell => spell.first().start <= as_of).map(spell => spell.last().reason[..])
+    == spells.filter(spell => spell.first().start <= today).map(spell => spell.last().reason[..])
 
   var wordings = List<Str>()
   for spell in spells {
-    if spell.first().start <= as_of { wordings.push(spell.last().reason) }
+    if spell.first().start <= today { wordings.push(spell.last().reason) }
   }
 
   wordings

@@ -1,15 +1,15 @@
 // What it means for the classified history to be faithful to the job records.
 part of classify
 
-spec fn has_same_dates(staff: [Employment], spells: [Spell], as_of: Day) -> Bool {
-  begun = spells.filter(spell => spell.first().start <= as_of)
+spec fn has_same_dates(staff: [Employment], spells: [Spell], today: Day) -> Bool {
+  begun = spells.filter(spell => spell.first().start <= today)
   staff.map(person => (person.employee, person.is_rehire, person.start, person.departure))
     == begun.map(
       spell => (
         spell.first().employee,
         spell.is_rehire,
         spell.first().start,
-        departure_by(spell, as_of),
+        departure_by(spell, today),
       )
     )
 }
@@ -27,9 +27,9 @@ spec fn counts_nobody_twice(staff: [Employment]) -> Bool {
 }
 
 // Says whether the person has gone by the start of this spell, if it's theirs and has begun.
-spec fn is_gone_before(person: Employment, spell: Spell, as_of: Day) -> Bool {
+spec fn is_gone_before(person: Employment, spell: Spell, today: Day) -> Bool {
   person.employee != spell.first().employee
-    or spell.first().start > as_of
+    or spell.first().start > today
     or person.departure is some(gone) and gone <= spell.first().start
 }
 
@@ -39,9 +39,9 @@ spec fn includes(spell: Spell, day: Int) -> Bool {
     and not (spell.jobs[spell.jobs.size - 1].end is some(last) and last < day)
 }
 
-spec fn starts_in_open_units(spell: Spell, org: Chart, as_of: Day) -> Bool {
+spec fn starts_in_open_units(spell: Spell, org: Chart, today: Day) -> Bool {
   every job in spell.jobs {
-    if job.start <= as_of { org.has_open(job.unit, job.start) }
+    if job.start <= today { org.has_open(job.unit, job.start) }
   }
 }
 

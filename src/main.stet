@@ -77,46 +77,47 @@ fn complain(exit_code: u8, message: Str) -> u8 {
 }
 
 fn run(options: Options) {
-  as_of = if options.as_of is some(date) { date.day_number() } else { local_today() }
-  period = choose_period(options, as_of)
+  // In every module, `today` is this date, which needn't be the computer's.
+  today = if options.as_of is some(date) { date.day_number() } else { computer_date() }
+  period = choose_period(options, today)
   codes = choose_codes(options)
   jobs_text = read_input(options.jobs_file)
   chart_text = read_input(options.chart_file)
   reasons = options.reasons.map(file => read_reasons(file))
 
   all_edits = blaming(options.chart_file, () => edits.read_edits(chart_text))
-  org = blaming(options.chart_file, () => chart.build(all_edits, as_of))
+  org = blaming(options.chart_file, () => chart.build(all_edits, today))
   spells = blaming(
     options.jobs_file,
     () => jobs.read_spells(jobs_text, options.max_gap, has_reasons: reasons is not none),
   )
   staff = blaming(options.jobs_file, () => match reasons {
-    some(list) => departures.explained_employments(spells, org, as_of, list, options.max_gap)
-    none => classify.employments(spells, org, as_of)
+    some(list) => departures.explained_employments(spells, org, today, list, options.max_gap)
+    none => classify.employments(spells, org, today)
   })
 
   output = if options.changes {
     changes.as_text(org, all_edits, staff, period, reasons)
   } else {
     view = match options.chart {
-      :today => views.todays_chart(org, as_of)
+      :today => views.todays_chart(org, today)
       :then => views.chart_of_the_time(org, period)
     }
 
     together_row = codes.map(listed => {
-      together.count(listed, org, staff, view, period, as_of, reasons) catch e {
+      together.count(listed, org, staff, view, period, today, reasons) catch e {
         fail wrong_option(e)
       }
     })
 
-    counted = Figures(staff, view, period, as_of, reasons)
-    report.as_text(view, counted, together_row, period, as_of)
+    counted = Figures(staff, view, period, today, reasons)
+    report.as_text(view, counted, together_row, period, today)
   }
 
   io.with_stdout(print => print(output)) catch e { fail Failure.output_lost("{e}") }
 }
 
-fn local_today() -> Day {
+fn computer_date() -> Day {
   here = zone.local(system.time_zone()) catch e {
     fail Failure.cannot_start("{e}, so give today's date with --as-of")
   }
@@ -126,15 +127,15 @@ fn local_today() -> Day {
 
 // Giving --as-of is the way around a time zone that can't be read, so that mustn't stop this run.
 fn is_in_future(date: time.Date) -> Bool {
-  today = local_today() catch _ { time.date(Clock.now()).day_number() }
-  date.day_number() > today
+  now = computer_date() catch _ { time.date(Clock.now()).day_number() }
+  date.day_number() > now
 }
 
-fn choose_period(options: Options, as_of: Day) -> Period {
-  to = options.to.map(date => date.day_number()) else as_of
+fn choose_period(options: Options, today: Day) -> Period {
+  to = options.to.map(date => date.day_number()) else today
   from = options.from.map(date => date.day_number()) else days.start_of_previous_year(to)
-  if to > as_of {
-    fail Failure.cannot_start("--to is after today, {days.show(as_of)}")
+  if to > today {
+    fail Failure.cannot_start("--to is after today, {days.show(today)}")
   }
 
   if from > to {

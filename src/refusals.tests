@@ -37,13 +37,12 @@ fn edits_to(unit: Str) -> List<Text> {
 
 // The records have to be refused at a line that's at fault, or else put everyone in the right place
 // on every day, for the right cause. Returns whether they were accepted.
-fn judge(chart_rows: Str, job_rows: Str, max_gap: Size = 0, as_of: Str = "2025-06-06") -> Bool {
+fn judge(chart_rows: Str, job_rows: Str, max_gap: Size = 0, today: Str = "2025-06-06") -> Bool {
   chart_file = "{chart_header}{first_chart}\n{chart_rows}"
   jobs_file = "{jobs_header}{job_rows}"
-  today = date_of(as_of)
-  expected = Referee(chart_file, jobs_file, max_gap, today)
+  expected = Referee(chart_file, jobs_file, max_gap, date_of(today))
 
-  org = chart.build(edits.read_edits(chart_file), today.day_number()) catch e {
+  org = chart.build(edits.read_edits(chart_file), date_of(today).day_number()) catch e {
     expect_fault(expected, "chart.csv", e)
     return false
   }
@@ -51,14 +50,14 @@ fn judge(chart_rows: Str, job_rows: Str, max_gap: Size = 0, as_of: Str = "2025-0
   staff = classify.employments(
     jobs.read_spells(jobs_file, max_gap),
     org,
-    today.day_number(),
+    date_of(today).day_number(),
   ) catch e {
     expect_fault(expected, "jobs.csv", e)
     return false
   }
 
   expect expected.fault() is none
-  for date in date_of("2025-06-01").through(today) {
+  for date in date_of("2025-06-01").through(date_of(today)) {
     day = date.day_number()
     present = staff.filter(person => person.is_employed_on(day))
     expect present.map(person => "{person.employee} {org.path(person.place_on(day))}")
@@ -138,11 +137,11 @@ test "any two jobs of one person, around an edit to the chart" {
     "open,N,Team,C,",
   )
   max_gap: Size = each(0, 1)
-  as_of = each("2025-06-02", "2025-06-03", "2025-06-06")
+  today = each("2025-06-02", "2025-06-03", "2025-06-06")
   var verdicts = Set<Bool>()
   for first in jobs_in("C") {
     for second in jobs_in("C") + jobs_in("D") + jobs_in("N") {
-      _ = verdicts.add(judge("2025-06-03,{change}", "{first}\n{second}", max_gap, as_of))
+      _ = verdicts.add(judge("2025-06-03,{change}", "{first}\n{second}", max_gap, today))
     }
   }
 
@@ -150,25 +149,25 @@ test "any two jobs of one person, around an edit to the chart" {
 }
 
 // Ann's job in C ends on June 2, and her next starts on June 5.
-fn judge_gap(chart_rows: Str, next_unit: Str, as_of: Str) -> Bool {
+fn judge_gap(chart_rows: Str, next_unit: Str, today: Str) -> Bool {
   job_rows = "ann,C,staff,2025-06-01,2025-06-02\nann,{next_unit},staff,2025-06-05,"
-  judge(chart_rows, job_rows, 2, as_of)
+  judge(chart_rows, job_rows, 2, today)
 }
 
 test "any two edits in or beside a bridged gap, and any next job" {
   (first_day, second_day) = each((2, 3), (3, 3), (3, 4), (4, 5))
-  as_of = each("2025-06-03", "2025-06-04", "2025-06-06")
+  today = each("2025-06-03", "2025-06-04", "2025-06-06")
   choices = edits_to("C") + edits_to("D") + ["open,N,Team,A,", "move,B,,D,"]
   var verdicts = Set<Bool>()
   for first in choices {
     for second in choices {
       rows = "2025-06-0{first_day},{first}\n2025-06-0{second_day},{second}"
-      for unit in ["B", "C", "D", "N"] { _ = verdicts.add(judge_gap(rows, unit, as_of)) }
+      for unit in ["B", "C", "D", "N"] { _ = verdicts.add(judge_gap(rows, unit, today)) }
     }
   }
 
   // Nothing is refused for edits that are still to come.
-  expect verdicts.has(true) and verdicts.has(false) == ("2025-06-0{first_day}" <= as_of)
+  expect verdicts.has(true) and verdicts.has(false) == ("2025-06-0{first_day}" <= today)
 }
 
 test "many edits in or beside a bridged gap, and any next job" (seed: u32) {

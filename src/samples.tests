@@ -64,7 +64,7 @@ pub fn problems(attempt: fn() fails Rejected) -> List<Text> {
 
 // A chart that starts in 2020 with ENG (WEB and APP) and OPS (HELP), and then has these edits. The
 // first of them is on line 7.
-pub fn chart_with(rows: Str, as_of: Str = "2026-12-31") -> Chart {
+pub fn chart_with(rows: Str, today: Str = "2026-12-31") -> Chart {
   start = """
     2020-01-01,open,ENG,Engineering,,
     2020-01-01,open,WEB,Web,ENG,
@@ -72,16 +72,16 @@ pub fn chart_with(rows: Str, as_of: Str = "2026-12-31") -> Chart {
     2020-01-01,open,OPS,Operations,,
     2020-01-01,open,HELP,Help Desk,OPS,
     """
-  chart.build(edits.read_edits("{chart_header}{start}\n{rows}"), day(as_of))
+  chart.build(edits.read_edits("{chart_header}{start}\n{rows}"), day(today))
 }
 
 pub fn staff_of(
   org: Chart,
   rows: Str,
-  as_of: Str = "2026-12-31",
+  today: Str = "2026-12-31",
   max_gap: Size = 0,
 ) -> List<Employment> {
-  classify.employments(jobs.read_spells("{jobs_header}{rows}", max_gap), org, day(as_of))
+  classify.employments(jobs.read_spells("{jobs_header}{rows}", max_gap), org, day(today))
 }
 
 // These rows end with a reason.
