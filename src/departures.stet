@@ -5,7 +5,7 @@ import ./days { Day }
 import ./employment { Employment }
 import ./input { Problem }
 import ./jobs { Job, Spell }
-import ./leaving { Leaving, Reasons }
+import ./leaving { Leaving, ReasonId, Reasons }
 
 // Returns `classify.employments`, with each departure explained. Beside the conflicts with the
 // chart, it reports every mistake in a leaving reason, even one that's still to come.
@@ -41,30 +41,53 @@ pub fn explained_employments(
     }
   }
 
-  mistakes = mistakes_in_reasons(spells, reasons)
+  (stated, mistakes) = look_up_reasons(spells, today, reasons)
   var staff = classify.employments(spells, org, today) catch conflicts {
     fail input.Rejected(mistakes + conflicts.problems)
   }
 
   input.reject_if_any(mistakes)
-  wordings = last_reasons(spells, today)
-  explain_each(edit staff, wordings, org, reasons, max_gap)
+  explain_each(edit staff, stated, org, reasons, max_gap)
   staff
 }
 
-fn mistakes_in_reasons(spells: [Spell], reasons: Reasons) -> List<Problem> {
-  claim result.is_empty() == every spell in spells {
+// Returns any listed reason on the last job of each spell that has begun, and so has an employment,
+// and the mistakes in all the spells.
+fn look_up_reasons(
+  spells: [Spell],
+  today: Day,
+  reasons: Reasons,
+) -> (List<ReasonId?>, List<Problem>) {
+  claim result.0 == spells
+    .filter(spell => spell.first().start <= today)
+    .map(spell => listed_reason(spell.last(), reasons))
+  claim result.1.is_empty() == every spell in spells {
     has_end_for_each_listed_reason(spell, reasons)
       and not departs_for_unlisted_reason(spell, reasons)
   }
 
-  var problems = List<Problem>()
+  var stated = List<ReasonId?>(), mistakes = List<Problem>()
   for spell in spells {
-    problems.append(missing_ends(spell, reasons))
-    if unlisted_reason(spell, reasons) is some(problem) { problems.push(problem) }
+    mistakes.append(missing_ends(spell, reasons))
+
+    // Only a spell's last job can explain a departure, since nobody departs from the others.
+    job = spell.last()
+    reason = listed_reason(job, reasons)
+    if reason is none and job.end is not none and not job.reason.is_empty() {
+      mistakes.push(Problem {
+        line: job.line,
+        message: "the reason '{job.reason}' isn't in the list of reasons",
+      })
+    }
+
+    if spell.first().start <= today { stated.push(reason) }
   }
 
-  problems
+  (stated, mistakes)
+}
+
+fn listed_reason(job: Job, reasons: Reasons) -> ReasonId? {
+  if job.reason.is_empty() { none } else { reasons.find(job.reason) }
 }
 
 // A job with no end lasts until the next, so a forgotten end on any job would hide a departure.
@@ -73,7 +96,7 @@ fn missing_ends(spell: Spell, reasons: Reasons) -> List<Problem> {
 
   var problems = List<Problem>()
   for job in spell.jobs {
-    if job.end is none and not job.reason.is_empty() and reasons.find(job.reason) is some(id) {
+    if job.end is none and listed_reason(job, reasons) is some(id) {
       problems.push(Problem {
         line: job.line,
         message: "the job has the leaving reason '{reasons.listed[id].wording}', but no end",
@@ -84,54 +107,26 @@ fn missing_ends(spell: Spell, reasons: Reasons) -> List<Problem> {
   problems
 }
 
-// Only a spell's last job can explain a departure, since nobody departs from the others.
-fn unlisted_reason(spell: Spell, reasons: Reasons) -> Problem? {
-  claim (result is not none) == departs_for_unlisted_reason(spell, reasons)
-
-  job = spell.last()
-  is_unlisted =
-    job.end is not none and not job.reason.is_empty() and reasons.find(job.reason) is none
-  if not is_unlisted { return none }
-  Problem { line: job.line, message: "the reason '{job.reason}' isn't in the list of reasons" }
-}
-
-// Lists the reason on the last job of each spell that has begun, and so has an employment.
-fn last_reasons(spells: [Spell], today: Day) -> List<Str> {
-  claim result
-    == spells.filter(spell => spell.first().start <= today).map(spell => spell.last().reason[..])
-
-  var wordings = List<Str>()
-  for spell in spells {
-    if spell.first().start <= today { wordings.push(spell.last().reason) }
-  }
-
-  wordings
-}
-
+// Gives each departure the reason that's stated for it, or else what the chart implies.
 fn explain_each(
   edit staff: List<Employment>,
-  wordings: [Str],
+  stated: [ReasonId?],
   org: Chart,
   reasons: Reasons,
   max_gap: Size,
 ) {
-  proved require wordings.size == staff.size
+  proved require stated.size == staff.size
   claim differ_only_in_why_left(staff, old staff)
-  claim every at, person in staff { fits_wording(person, wordings[at], org, reasons, max_gap) }
+  claim every at, person in staff { has_kind_for(person, stated[at], org, reasons, max_gap) }
 
   for at, edit person in staff {
     day = person.departure else continue
-    person.why_left = if wordings[at].is_empty() {
-      implied_leaving(org, person.last_place(), day, max_gap)
+    person.why_left = if stated[at] is some(id) {
+      Leaving { kind: reasons.listed[id].kind, reason: id }
     } else {
-      stated_leaving(wordings[at], reasons)
+      implied_leaving(org, person.last_place(), day, max_gap)
     }
   }
-}
-
-fn stated_leaving(wording: Str, reasons: Reasons) -> Leaving {
-  id = reasons.find(wording) else panic("a departure's unlisted reason has been refused")
-  Leaving { kind: reasons.listed[id].kind, reason: id }
 }
 
 // Explains a departure that has no reason on record. A closure after today isn't in the chart yet.
@@ -163,25 +158,34 @@ spec fn is_explained_by(
   reasons: Reasons,
   max_gap: Size,
 ) -> Bool {
-  person.employee == spell.first().employee
-    and person.start == spell.first().start
-    and fits_wording(person, spell.jobs[spell.jobs.size - 1].reason, org, reasons, max_gap)
+  if person.employee != spell.first().employee or person.start != spell.first().start {
+    return false
+  }
+
+  if person.departure is none { return true }
+  wording = spell.jobs[spell.jobs.size - 1].reason
+  if wording.is_empty() {
+    has_kind_for(person, none, org, reasons, max_gap)
+  } else {
+    reasons.find(wording) is some(id) and has_kind_for(person, id, org, reasons, max_gap)
+  }
 }
 
-spec fn fits_wording(
+// Says whether any departure of theirs has this reason, and the kind that goes with it.
+spec fn has_kind_for(
   person: Employment,
-  wording: Str,
+  reason: ReasonId?,
   org: Chart,
   reasons: Reasons,
   max_gap: Size,
 ) -> Bool {
   gone = person.departure else return true
-  Leaving { kind, reason } = person.why_left
-  if wording.is_empty() {
-    is_closing = org.closes_between(person.last_place(), gone, gone + max_gap)
-    reason is none and kind == if is_closing { :layoff } else { :unknown }
+  if person.why_left.reason != reason { return false }
+  if reason is some(id) {
+    reasons.listed.get(Int(id))?.kind == person.why_left.kind
   } else {
-    reason is some(id) and reasons.find(wording) == id and reasons.listed.get(Int(id))?.kind == kind
+    is_closing = org.closes_between(person.last_place(), gone, gone + max_gap)
+    person.why_left.kind == if is_closing { :layoff } else { :unknown }
   }
 }
 
