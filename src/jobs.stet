@@ -67,6 +67,7 @@ fn join(jobs: [Job], max_gap: Size) -> List<Spell> {
 
   var spells = List<Spell>(), problems = List<Problem>()
   for at, job in jobs {
+    // Comparing each job with the one before it is enough to find any clash.
     invariant problems.is_empty() == are_consistent(jobs[..at])
     invariant problems.is_empty() or blames_clashes(problems, jobs)
     invariant spells.is_empty() == (at == 0)
